@@ -1,0 +1,147 @@
+// Reads a log of delivery attempts, which is CSV with a header row.
+import csv
+import system
+import time
+import unicode
+
+// What the sending server made of an attempt. Only `deferred` leaves the message in its queue.
+pub type Status = deferred | expired | bounced | delivered
+
+// An address in lower case, so that two spellings of it are equal.
+pub data Recipient { name: Text, domain: Text } where not name.is_empty()
+
+pub data Attempt {
+  at: Moment,
+  message_id: Str,
+  recipient: Recipient,
+  customer: Str,
+  provider: Str,  // Empty if the log doesn't say.
+  status: Status,
+  reply: Str,
+}
+
+// A row that can't be used. The reason never quotes the row, which may hold an address.
+pub data BadRow { line: Int, reason: Text }
+
+// The log's header is unusable, so none of its rows can be read.
+pub data BadHeader { reason: Text }
+
+pub type Row = attempt(Attempt) | bad(BadRow)
+
+pub fn Recipient.parse(text: Str) -> Recipient? {
+  address = unicode.lower_simple(text.trim().trim_prefix("<").trim_suffix(">"))
+  (name, some(domain)) = address.cut_last('@') else return none
+  if name.is_empty() or domain.is_empty() { return none }
+  Recipient { name, domain }
+}
+
+fn parse_status(text: Str) -> Status? {
+  word = text.trim().lower_ascii()
+  if word == "sent" { :delivered } else { Status.from_name(word) }
+}
+
+// Where each column is in a row.
+type Columns {
+  count: Int,
+  time: Int,
+  message_id: Int,
+  recipient: Int,
+  customer: Int,
+  status: Int,
+  reply: Int,
+  provider: Int?,
+}
+
+fn find_column(names: [Text], name: Str) -> Int? {
+  if names.count(each => each == name) > 1 {
+    fail BadHeader { reason: "the header has two columns named {name}" }
+  }
+
+  names.find_where(each => each == name)
+}
+
+fn required_column(names: [Text], name: Str) -> Int {
+  find_column(names, name) else fail BadHeader { reason: "the header has no column named {name}" }
+}
+
+fn Columns.of_header(cells: [Text]) -> Columns {
+  names = cells.map(cell => cell.trim().lower_ascii())
+  Columns {
+    count: names.size,
+    time: required_column(names, "time"),
+    message_id: required_column(names, "message_id"),
+    recipient: required_column(names, "recipient"),
+    customer: required_column(names, "customer"),
+    status: required_column(names, "status"),
+    reply: required_column(names, "reply"),
+    provider: find_column(names, "provider"),
+  }
+}
+
+fn Columns.parse_row(self, cells: [Text], line: Int) -> Attempt {
+  if cells.size != @count {
+    fail BadRow { line, reason: "expected {@count} cells, but found {cells.size}" }
+  }
+
+  at = time.parse(cells[@time].trim())
+    else fail BadRow { line, reason: "the time isn't like 2027-01-07T09:30:00Z" }
+  message_id = cells[@message_id].trim()
+  if message_id.is_empty() { fail BadRow { line, reason: "the message_id is blank" } }
+  recipient = Recipient.parse(cells[@recipient])
+    else fail BadRow { line, reason: "the recipient isn't an address" }
+  customer = cells[@customer].trim()
+  if customer.is_empty() { fail BadRow { line, reason: "the customer is blank" } }
+  status = parse_status(cells[@status])
+    else fail BadRow { line, reason: "the status isn't delivered, deferred, bounced or expired" }
+  provider = if @provider is some(column) { cells[column].trim() } else { "" }
+
+  Attempt { at, message_id, recipient, customer, provider, status, reply: cells[@reply] }
+}
+
+// Takes a log one line at a time, so that the log never has to fit in memory.
+pub unique type LogReader { rows: csv.LineReader, columns: Columns? = none }
+
+pub fn LogReader.new() -> LogReader {
+  var rows = csv.line_reader(',')
+
+  // A reply may span lines. Rereading keeps one unclosed quote from swallowing the rows after it.
+  rows.reread_after_error = true
+  rows.max_row_bytes = system.no_limit
+  LogReader { rows }
+}
+
+pub fn LogReader.add_line(edit self, line: [u8], handle: fn(Row)) {
+  // Servers reply in any encoding, and a stray byte is no reason to lose the attempt.
+  step = if line.utf8() is none { @rows.add_line(line.utf8_lossy()) } else { @rows.add_line(line) }
+  @handle_steps(step, handle)
+}
+
+pub fn LogReader.finish(edit self, handle: fn(Row)) {
+  while @rows.is_mid_row() {
+    step = @rows.end()
+    @handle_steps(step, handle)
+  }
+
+  if @columns is none { fail BadHeader { reason: "there's no header row" } }
+}
+
+fn LogReader.handle_steps(edit self, first: csv.LineResult, handle: fn(Row)) {
+  @handle_step(first, handle)
+  while @rows.reread_next() is some(step) { @handle_step(step, handle) }
+}
+
+fn LogReader.handle_step(edit self, step: csv.LineResult, handle: fn(Row)) {
+  match step {
+    :need_input => {}
+    :invalid(kind) => {
+      if @columns is none { fail BadHeader { reason: "in the header, {kind.message()}" } }
+      handle(:bad(BadRow { line: @rows.line, reason: "{kind.message()}" }))
+    }
+    :row => if @columns is some(columns) {
+      attempt = columns.parse_row(@rows.row, @rows.line) catch bad { return handle(:bad(bad)) }
+      handle(:attempt(attempt))
+    } else {
+      @columns = Columns.of_header(@rows.row)
+    }
+  }
+}

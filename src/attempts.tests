@@ -1,0 +1,55 @@
+const header = "time,message_id,recipient,customer,status,reply\n"
+const good_row = "2027-01-07T09:00:00Z,m1,ann@x.example,acme,bounced,550 no\n"
+
+// Describes each row of a log in a line.
+fn rows_of(log: [u8]) -> List<Text> {
+  var reader = LogReader.new(), rows = List<Text>()
+  for line in log.lines() { reader.add_line(line, row => rows.push(describe(row))) }
+  reader.finish(row => rows.push(describe(row)))
+  rows
+}
+
+fn describe(row: Row) -> Text {
+  match row {
+    :attempt(it) => "{it.message_id} {it.recipient.name} {it.provider} {it.status.name} {it.reply}"
+    :bad(bad) => "{bad.line}: {bad.reason}"
+  }
+}
+
+test "columns are found by name, and others are ignored" {
+  log = "\u{feff}Reply,ip,Status,provider,customer,recipient,message_id, time\r\n"
+    + "250 ok,10.0.0.1,Sent,google,acme,<Ann@X.example>,m1,2027-01-07T09:00:00+01:00\r\n"
+  expect rows_of(log) == ["m1 ann google delivered 250 ok"]
+}
+
+test "a reply may span lines, and needn't be UTF-8" {
+  start = header + "2027-01-07T09:00:00Z,m1,ann@x.example,acme,bounced,"
+  expect rows_of(start + "\"550-a, b\n550 c\"") == ["m1 ann  bounced 550-a, b\n550 c"]
+  expect rows_of(concat([start, [u8(0xe9)]])) == ["m1 ann  bounced \u{fffd}"]
+}
+
+table Damage | cell: Str    | damaged: Str | reason: Str {
+  time       | "T09:00:00Z" | ""           | "the time isn't like 2027-01-07T09:30:00Z"
+  message    | "m1"         | " "          | "the message_id is blank"
+  name       | "ann"        | ""           | "the recipient isn't an address"
+  domain     | "@x.example" | ""           | "the recipient isn't an address"
+  customer   | "acme"       | ""           | "the customer is blank"
+  status     | "bounced"    | "lost"       | "the status isn't delivered, deferred, bounced or expired"
+  comma      | "550 no"     | "550, no"    | "expected 6 cells, but found 7"
+  quote      | "550 no"     | "\"550 no"   | "a quote isn't closed"
+}
+
+test "a bad row is reported by its line, and costs no other row" {
+  damage = each(Damage.all)
+  log = header + good_row + good_row.replace(damage.cell, damage.damaged) + good_row
+  good = "m1 ann  bounced 550 no"
+  expect rows_of(log) == [good, "3: {damage.reason}", good]
+}
+
+test "a log needs a header with each column once" {
+  expect rows_of("") fails BadHeader { reason: "there's no header row" }
+  expect rows_of(good_row) fails BadHeader { reason: "the header has no column named time" }
+  expect rows_of("time," + header) fails BadHeader {
+    reason: "the header has two columns named time",
+  }
+}
