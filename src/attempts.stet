@@ -5,7 +5,8 @@ import time
 import unicode
 
 // What the sending server made of an attempt. Only `deferred` leaves the message in its queue.
-pub type Status = deferred | expired | bounced | delivered
+// Of two attempts at the same moment, the one whose status is later in this list stands.
+pub type Status = deferred | delivered | expired | bounced
 
 // An address in lower case, so that two spellings of it are equal.
 pub data Recipient { name: Text, domain: Text } where not name.is_empty()

@@ -3,6 +3,8 @@ import cli
 import io
 import system
 import ./attempts { BadHeader, LogReader, Row }
+import ./digest { Intake }
+import ./report
 
 const max_bad_rows_shown = 10
 
@@ -14,15 +16,13 @@ Options is cli.Cli { logs as "LOG" }
 // The ways that a run can fail. Each one holds the message for the user.
 type Failure = bad_input(Text) | write_failed(Text)
 
-type Intake { attempts: Int = 0, bad_rows: Int = 0 }
-
 fn warn(message: Str) { Log.line("bounce-digest: {system.unquoted_line(message)}") }
 
 fn add_row(edit intake: Intake, log_name: Str, row: Row) {
   match row {
-    :attempt(_) => intake.attempts += 1
+    :attempt(attempt) => intake.add(attempt)
     :bad(bad) => {
-      intake.bad_rows += 1
+      intake.add_bad_row()
       if intake.bad_rows <= max_bad_rows_shown { warn("{log_name}:{bad.line}: {bad.reason}") }
     }
   }
@@ -47,11 +47,11 @@ fn read_log(edit intake: Intake, file: cli.File?) {
 }
 
 fn run(options: Options) -> u8 {
-  var intake = Intake {}
+  var intake = Intake.new()
   if options.logs.is_empty() { read_log(edit intake, none) }
   for log in options.logs { read_log(edit intake, log.file()) }
 
-  io.write_stdout("{intake.attempts.with_noun("attempt", "attempts")}\n") catch e {
+  io.write_stdout(report.render(intake.digest())) catch e {
     fail Failure.write_failed("the digest is incomplete: {e.unquoted()}")
   }
 

@@ -34,10 +34,21 @@ test "bad rows are reported without their addresses, and the rest is digested" w
     write_file("bad.csv", header + delivery + "bob@x.example\n".repeat(12))
     result = run_command("bad.csv")
     expect result.exit_code == 1 and result.stdout.contains("1 attempt")
+    expect result.stdout.contains("INCOMPLETE: 12 bad rows left out")
 
     messages = result.stderr.lines()
     expect messages.size == 11 and not result.stderr.contains("bob")
     expect messages[0] == "bounce-digest: bad.csv:3: expected 6 cells, but found 1"
     expect messages[10] == "bounce-digest: left out 12 bad rows"
+  })
+}
+
+test "a pair's retries count once, even across logs" with scenarios {
+  with_tool(() => {
+    deferral = "2027-01-07T08:00:00Z,m1,ANN@x.example,acme,deferred,421 busy\n"
+    write_file("earlier.csv", header + deferral.repeat(3))
+    output = run_command("log.csv earlier.csv").stdout
+    expect output.contains("4 attempts for 1 message and recipient pair\n")
+    expect output.contains("delayed        1  100.0%\n")
   })
 }

@@ -1,0 +1,92 @@
+// Keeps one entry for each message and recipient pair, whatever order its attempts come in.
+import ./attempts { Recipient, Status }
+
+// A pair is `delayed` if it was delivered, but also refused at least once.
+pub type Outcome = delivered | delayed | waiting | bounced | expired
+
+// What the ledger needs to know of an attempt.
+pub data Event { at: Moment, status: Status }
+
+// `ending` is the attempt that settles the pair's outcome, and `refusal` is the one that's blamed
+// for its trouble.
+pub type Pair { pub readonly ending: Event, pub readonly refusal: Event? }
+  claim if @refusal is some(event) {
+    event.status != :delivered
+  } else {
+    @ending.status == :delivered
+  }
+
+// A deferral never undoes a final status. Otherwise the later attempt wins, since a message that
+// was accepted can still bounce, and one that bounced can be sent again.
+fn ending_rank(event: Event) -> (Bool, Moment, Int) {
+  (event.status != :deferred, event.at, Int(event.status))
+}
+
+// A bounce is blamed before any other refusal, and otherwise the latest is.
+fn blame_rank(event: Event) -> (Bool, Moment) { (event.status == :bounced, event.at) }
+
+pub fn Pair.new(first: Event) -> Pair {
+  Pair { ending: first, refusal: if first.status == :delivered { none } else { first } }
+}
+
+pub fn Pair.after(self, event: Event) -> Pair {
+  claim result.ending == @ending or result.ending == event
+  claim result.refusal == @refusal or result.refusal == event
+  claim (result.refusal is none) == (@refusal is none and event.status == :delivered)
+
+  // A pair is left waiting only if all its attempts were deferred.
+  claim (result.outcome() == :waiting) == (@outcome() == :waiting and event.status == :deferred)
+
+  // Of two final statuses, the later one stands.
+  claim if event.status != :deferred and event.at > @ending.at { result.ending == event }
+  claim if @ending.status != :deferred and event.at < @ending.at { result.ending == @ending }
+
+  ending = if ending_rank(event) > ending_rank(@ending) { event } else { @ending }
+  is_blamed = event.status != :delivered
+    and (@refusal is not some(blamed) or blame_rank(event) >= blame_rank(blamed))
+  Pair { ending, refusal: if is_blamed { event } else { @refusal } }
+}
+
+pub fn Pair.outcome(self) -> Outcome {
+  match @ending.status {
+    :delivered => if @refusal is none { :delivered } else { :delayed }
+    :deferred => :waiting
+    :bounced => :bounced
+    :expired => :expired
+  }
+}
+
+// The order of a pair's rows doesn't change its outcome, and nor does a row that's logged twice.
+pub proof fn outcome_ignores_order(pair: Pair, a: Event, b: Event) {
+  claim Pair.new(a).after(b).outcome() == Pair.new(b).after(a).outcome()
+  claim pair.after(a).after(b).outcome() == pair.after(b).after(a).outcome()
+  claim pair.after(a).after(a) == pair.after(a)
+}
+
+pub type PairKey = distinct Text
+
+// The first size says where the message's id ends, so two pairs can't share a key.
+pub fn pair_key(message_id: Str, recipient: Recipient) -> PairKey {
+  PairKey("{message_id.size} {message_id}{recipient.name}@{recipient.domain}")
+}
+
+pub type Ledger { pub readonly pairs: Map<PairKey, Pair> = Map() }
+
+pub fn Ledger.new() -> Ledger { Ledger {} }
+
+pub fn Ledger.record(edit self, key: PairKey, event: Event) {
+  // A retry updates its own pair, and neither adds one nor touches another.
+  claim if (old @pairs).get(key) is some(pair) {
+    @pairs.get(key) == pair.after(event) and @pairs.size == (old @pairs).size
+  } else {
+    @pairs.get(key) == Pair.new(event) and @pairs.size == (old @pairs).size + 1
+  }
+
+  claim every other: PairKey { other == key or @pairs.get(other) == (old @pairs).get(other) }
+
+  if edit @pairs.get(key) is some(pair) {
+    pair = pair.after(event)
+  } else {
+    @pairs[key] = Pair.new(event)
+  }
+}

@@ -1,0 +1,52 @@
+type Second = Int where 0 <= it <= 3
+
+fn event_at(second: Int, status: Status) -> Event {
+  Event { at: Moment.from_seconds(second), status }
+}
+
+fn pair_of(events: [Event]) -> Pair {
+  var pair = Pair.new(events[0])
+  for event in events[1..] { pair = pair.after(event) }
+  pair
+}
+
+// The outcome of attempts that are a second apart.
+fn outcome_of(statuses: [Status]) -> Outcome {
+  pair_of(List.filled_by(statuses.size, at => event_at(at, statuses[at]))).outcome()
+}
+
+expect outcome_of([:delivered]) == :delivered
+expect outcome_of([:deferred, :deferred]) == :waiting
+expect outcome_of([:deferred, :deferred, :delivered]) == :delayed
+expect outcome_of([:deferred, :bounced]) == :bounced
+expect outcome_of([:deferred, :expired]) == :expired
+expect outcome_of([:delivered, :bounced]) == :bounced
+expect outcome_of([:bounced, :delivered]) == :delayed
+expect outcome_of([:bounced, :deferred]) == :bounced
+
+test "a bounce wins a tie" {
+  expect pair_of([event_at(0, :delivered), event_at(0, :bounced)]).outcome() == :bounced
+  expect pair_of([event_at(0, :bounced), event_at(0, :expired)]).outcome() == :bounced
+}
+
+test "a bounce is blamed, even if a deferral is logged after it" {
+  bounce = event_at(1, :bounced)
+  expect pair_of([event_at(0, :deferred), bounce, event_at(2, :deferred)]).refusal == bounce
+}
+
+test "a log that's read backward, or twice, has the same outcome" (
+  first: (Second, Status),
+  rest: List<(Second, Status)>,
+) {
+  events = ([first] + rest).map(((second, status)) => event_at(second, status))
+  expect pair_of(events.reversed()).outcome() == pair_of(events).outcome()
+  expect pair_of(events + events) == pair_of(events)
+}
+
+fn key_of(message_id: Str, address: Str) -> PairKey {
+  pair_key(message_id, Recipient.parse(address) else panic("that's an address"))
+}
+
+expect key_of("m1", "<Ann@X.example>") == key_of("m1", "ann@x.example")
+expect key_of("m1", "ann@x.example") != key_of("m1", "bob@x.example")
+expect key_of("m1", "ann@x.example") != key_of("m1a", "nn@x.example")
