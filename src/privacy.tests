@@ -1,0 +1,58 @@
+fn hide(reply: Str, address: Str = "ann@x.example") -> Text {
+  recipient = Recipient.parse(address) else panic("that's an address")
+  hide_addresses(reply, recipient).hide_name(recipient).text
+}
+
+test "the recipient's address is masked, however it's written" {
+  expect hide("550 <Ann@X.Example>: unknown") == "550 <recipient>: unknown"
+  expect hide("ann@x.example... User unknown") == "<recipient>... User unknown"
+  expect hide("to='ann@x.example'.") == "to='<recipient>'."
+  expect hide("https://x.example/?to=ann%40x.example&a") == "https://x.example/?to=<recipient>&a"
+  expect hide("<ann@x.example>", "ann+news@x.example") == "<recipient>"
+  expect hide("no JOSÉ@X.example", "josé@x.example") == "no <recipient>"
+  expect hide(`no "a b"@x.example here`, `"a b"@x.example`) == "no <recipient> here"
+}
+
+test "other addresses are masked too, since one may be an alias of the recipient" {
+  expect hide("<ann@x.example> forwards to <a@y.example>") == "<recipient> forwards to <address>"
+  expect hide("jo.ann@x.example, ann@x.example.org") == "<address>, <address>"
+  expect hide(`to "Jo Bloggs"@y.example`) == "to <address>"
+  expect hide("bounce-ann=x.example@acme.example") == "<address>"
+  expect hide("@@ a@b@c") == "<address><address> <address><address>"
+}
+
+test "the recipient's name is masked where it stands alone" {
+  expect hide("User ANN unknown in /var/mail/ann")
+    == "User <recipient> unknown in /var/mail/<recipient>"
+  expect hide("<ann> cannot, annoyingly") == "<recipient> cannot, annoyingly"
+  expect hide("zq.vka(Zq.Vk)", "zq.vk@x.example") == "zq.vka(<recipient>)"
+  expect hide("用户ann不存在") == "用户<recipient>不存在"
+  expect hide("ann+news or ann", "ann+news@x.example") == "<recipient> or <recipient>"
+  expect hide("a@y.example address", "address@x.example") == "<address> <recipient>"
+  expect hide("recipient@x.example", "recipient@x.example") == "<recipient>"
+}
+
+table Spelling | text: Str {
+  plain        | "zq.vk@x.example"
+  upper        | "ZQ.VK@X.EXAMPLE"
+  bracketed    | "<zq.vk@x.example>"
+  encoded      | "zq.vk%40x.example"
+  wide         | "zq.vk\u{ff20}x.example"
+  other_domain | "zq.vk@[10.0.0.1]"
+  name_alone   | "(Zq.Vk)"
+}
+
+// A longer word that starts like the name, such as zq.vka, isn't the name, and is rightly shown.
+fn filler(text: Str) -> Text {
+  text.replace("zq", "z").replace("ZQ", "Z").replace("Zq", "Z")
+}
+
+test "no text around an address lets its name through" (parts: List<(Text, Spelling)>, end: Text) {
+  reply = parts.map(((text, spelling)) => filler(text) + spelling.text).join("") + filler(end)
+  expect not hide(reply, "zq.vk@x.example").lower_ascii().contains("zq.vk")
+}
+
+test "any reply to any recipient can be masked" (reply: Text, recipient: Recipient) {
+  echo = "{reply}{recipient.name}@{recipient.domain}{reply} {recipient.name}"
+  expect not hide_addresses(echo, recipient).hide_name(recipient).text.has('@')
+}
