@@ -1,0 +1,79 @@
+// Finds SMTP's codes in a reply, and says what they mean.
+import ./causes { Clue, Sign }
+
+// An enhanced status code (RFC 3463), such as 5.1.1.
+pub data StatusCode { class: Int, subject: Int, detail: Int }
+
+pub fn StatusCode.parse(word: Str) -> StatusCode? {
+  if word.size > 7 or not (word.starts_with("4.") or word.starts_with("5.")) { return none }
+  [class, subject, detail] = word.split('.').list() else return none
+  code = StatusCode {
+    class: try class.parse_digits(10),
+    subject: try subject.parse_digits(10),
+    detail: try detail.parse_digits(10),
+  }
+
+  if code.subject <= 7 { code } else { none }
+}
+
+// A code that servers use for several causes, such as 5.1.0, 5.2.1 or 5.4.1, says nothing.
+table meaning(class: Int, subject: Int, detail: Int) -> Sign? {
+  _ | 1 | 1 or 2 or 3 or 6 or 10 => :cause(:bad_address)
+  _ | 1 | 7 or 8                 => :cause(:blocked_sender)  // The sender's address is bad.
+  _ | 2 | 2                      => :cause(:full_mailbox)
+  4 | 3 | 2                      => :cause(:slowdown)  // The server isn't taking mail just now.
+  4 | 4 | 5                      => :cause(:slowdown)  // It's congested.
+  4 | 5 | 3                      => :cause(:slowdown)  // There are too many recipients.
+  4 | 7 | 28                     => :cause(:slowdown)  // It detected a flood of mail.
+  5 | 7 | 13 or 17 or 18         => :about_sender  // The mailbox is disabled or has a new owner.
+  5 | 7 | _                      => :cause(:blocked_sender)
+  _ | 7 | _                      => :about_sender  // A slowdown or a block, by the server's policy.
+  _ | _ | _                      => none
+}
+
+pub fn StatusCode.sign(self) -> Sign? {
+  // Only a code for the destination's address points to a bad address.
+  claim if result == :cause(:bad_address) { @subject == 1 and @detail != 7 and @detail != 8 }
+
+  // A code for a policy or for the sender's address always counts against a bad address.
+  claim if @subject == 7 or (@subject == 1 and 7 <= @detail <= 8) {
+    result is some(sign) and sign.contradicts(:bad_address)
+  }
+
+  meaning(@class, @subject, @detail)
+}
+
+pub fn status_clue(word: Str) -> Clue? {
+  Clue { sign: try (try StatusCode.parse(word)).sign(), source: word }
+}
+
+// A three-digit code starts a reply, or follows a preamble such as "host mx.example said:".
+pub fn is_reply_code(word: Str, previous: Str?) -> Bool {
+  is_refusal_number(word)
+    and (previous is not some(before) or before.ends_with(":") or before.ends_with(";"))
+}
+
+fn is_refusal_number(word: Str) -> Bool {
+  word.size == 3 and word.parse_digits(10) is some(number) and 400 <= number <= 599
+}
+
+// Puts a reply on one line. Each line of a long reply repeats its codes, often in the middle of a
+// phrase, so only the first of each is kept.
+pub fn unwrap_lines(reply: Str) -> Text {
+  var words = List<Str>(), reply_code: Str? = none, status_code: Str? = none
+  for spaced in reply.words() {
+    var word = spaced
+    (head, tail) = spaced.cut('-')
+    if reply_code is none and is_reply_code(head, words.last()) {
+      reply_code = head
+      words.push(head)
+    }
+
+    if reply_code == head { word = tail else "" }
+    if word.is_empty() or status_code == word { continue }
+    if status_code is none and StatusCode.parse(word) is not none { status_code = word }
+    words.push(word)
+  }
+
+  words.join(" ")
+}
