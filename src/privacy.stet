@@ -1,6 +1,7 @@
 // Masks addresses in a server's reply. All later steps see only what this module lets through.
 import unicode
 import ./attempts { Recipient }
+import ./phrases
 
 pub const recipient_mask = "<recipient>"
 pub const address_mask = "<address>"
@@ -154,7 +155,6 @@ fn is_word_byte(byte: u8) -> Bool { byte.is_letter() or byte.is_digit() or byte 
 
 fn continues_name(byte: u8) -> Bool { is_word_byte(byte) or byte is '.' | '-' | '_' | '+' }
 
-// Chinese and Japanese put no spaces around a name, so their characters don't join it.
 fn joins_words(char: Char) -> Bool {
-  char.is_digit() or (char < '\u{2e80}' and unicode.is_letter(char))
+  char.is_digit() or (unicode.is_letter(char) and not phrases.is_unspaced(char))
 }
