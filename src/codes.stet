@@ -53,6 +53,16 @@ pub fn is_reply_code(word: Str, previous: Str?) -> Bool {
     and (previous is not some(before) or before.ends_with(":") or before.ends_with(";"))
 }
 
+pub fn reply_code(line: Str) -> Str? {
+  var previous: Str? = none
+  for word in line.words() {
+    if is_reply_code(word, previous) { return word }
+    previous = word
+  }
+
+  none
+}
+
 fn is_refusal_number(word: Str) -> Bool {
   word.size == 3 and word.parse_digits(10) is some(number) and 400 <= number <= 599
 }
@@ -60,16 +70,16 @@ fn is_refusal_number(word: Str) -> Bool {
 // Puts a reply on one line. Each line of a long reply repeats its codes, often in the middle of a
 // phrase, so only the first of each is kept.
 pub fn unwrap_lines(reply: Str) -> Text {
-  var words = List<Str>(), reply_code: Str? = none, status_code: Str? = none
+  var words = List<Str>(), first_code: Str? = none, status_code: Str? = none
   for spaced in reply.words() {
     var word = spaced
     (head, tail) = spaced.cut('-')
-    if reply_code is none and is_reply_code(head, words.last()) {
-      reply_code = head
+    if first_code is none and is_reply_code(head, words.last()) {
+      first_code = head
       words.push(head)
     }
 
-    if reply_code == head { word = tail else "" }
+    if first_code == head { word = tail else "" }
     if word.is_empty() or status_code == word { continue }
     if status_code is none and StatusCode.parse(word) is not none { status_code = word }
     words.push(word)

@@ -1,0 +1,105 @@
+import ./causes { Cause }
+
+const default_rules = Rules.default()
+
+fn diagnosis_of(
+  reply: Str,
+  address: Str = "ann@x.example",
+  rules: Rules = default_rules,
+) -> Diagnosis {
+  diagnose(reply, Recipient.parse(address) else panic("that's an address"), rules)
+}
+
+fn cause_of(reply: Str, address: Str = "ann@x.example") -> Cause {
+  diagnosis_of(reply, address).verdict.cause()
+}
+
+test "bad addresses" {
+  reply = each(
+    "550-5.0.0 The email account that you tried to reach does\n550 5.0.0 not exist.",
+    "550 5.1.1 <ann@x.example>: Recipient address rejected: User unknown in relay recipient table",
+    "550 5.1.10 RESOLVER.ADR.RecipientNotFound; Recipient not found by SMTP address lookup",
+    "554 delivery error: dd This user doesn't have a yahoo.com account (ann@x.example) [0]",
+    "Sorry, no mailbox here by that name. (#5.1.1)",
+  )
+  expect cause_of(reply) == :bad_address
+}
+
+test "full mailboxes" {
+  reply = each(
+    "452 4.2.2 The recipient's inbox is out of storage space. Try again later",
+    "552 <ann@x.example>: user is over quota",
+    "421 mailbox full",
+  )
+  expect cause_of(reply) == :full_mailbox
+}
+
+test "slowdowns" {
+  reply = each(
+    "421-4.7.28 Our system has detected an unusual rate of unsolicited mail from your IP address.",
+    "421 4.7.0 [TSS04] Messages from 192.0.2.1 temporarily deferred due to unexpected volume",
+    "450 4.2.0 <ann@x.example>: Recipient address rejected: Greylisted",
+    "host mx.x.example said: 421 Try again later",
+  )
+  expect cause_of(reply) == :slowdown
+}
+
+test "blocked senders" {
+  reply = each(
+    "554 5.7.1 Service unavailable; Client host [192.0.2.1] blocked using zen.spamhaus.org",
+    "553 5.1.8 <news@acme.example>: Sender address rejected: Domain not found",
+    "550 5.7.26 Unauthenticated email is not accepted due to the domain's DMARC policy",
+    "421 4.7.0 Your IP has been blocked",
+  )
+  expect cause_of(reply) == :blocked_sender
+}
+
+test "a refusal of the sender that's dressed as a bad address is left unclassified" {
+  reply = each(
+    "550 5.1.0 <news@acme.example>: Sender address rejected: User unknown in virtual mailbox table",
+    "550 5.1.1 <news@acme.example> does not exist",
+    "550 5.1.1 User unknown (in reply to MAIL FROM command)",
+    "550-Verification failed\n550-No such user here\n550 Sender verify failed",
+    "550 5.7.1 No such user",
+    "450 4.7.1 Unknown user",
+    "550 5.1.1 Your IP is listed",
+    "550 5.1.1 Absender unbekannt",
+  )
+  expect diagnosis_of(reply).verdict == :conflicting
+}
+
+test "no rule of the team's can make a refusal of the sender a bad address" {
+  rules = Rules.parse("bad_address: rejected")
+  reply =
+    each("550 Sender rejected", "550 5.7.1 Rejected", "550 Rejected as spam", "550 5.1.7 Rejected")
+  expect diagnosis_of(reply, rules: rules).verdict == :conflicting
+  expect diagnosis_of("550 Rejected", rules: rules).verdict == :classified(:bad_address)
+}
+
+test "a code and a phrase that disagree leave it unclassified, as do two of either" {
+  reply = each("550 5.1.1 Mailbox full", "550 5.2.2 (5.1.1)", "Over quota, or throttled")
+  expect diagnosis_of(reply).verdict == :conflicting
+}
+
+test "a vague reply has no evidence" {
+  reply = each("", "550 Requested action not taken", "552 5.3.4 Too big", "timeout at 10.5.1.1")
+  expect diagnosis_of(reply).verdict == :no_evidence
+}
+
+test "the recipient's address neither adds evidence nor hides any" {
+  expect cause_of("550 5.1.1 <spam@blacklist.example>", "spam@blacklist.example") == :bad_address
+  expect cause_of("550 5.1.1 Sender unknown", "sender@x.example") == :unclassified
+  expect cause_of("552 mailbox full", "full@x.example") == :full_mailbox
+}
+
+test "an example is one line that's safe for a terminal" {
+  expect diagnosis_of("550-ann@x.example\r\n550 \u{1b}[2J ann").example.text
+    == "550 <recipient> \u{fffd}[2J <recipient>"
+}
+
+test "whatever else a reply says, a word about the sender rules out a bad address" (
+  before: Text,
+  after: Text,
+) {
+  expect cause_of("550 5.1.1 {before} sender {after}") != :bad_address
+}
