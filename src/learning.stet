@@ -1,0 +1,93 @@
+// Learns which plain words vary, such as a customer's name, by comparing shapes with each other.
+// The answer doesn't depend on their order.
+import ./causes { Verdict }
+import ./masks { wildcard }
+
+// Fewer wordings than this are more likely different messages than one with a variable in it.
+const min_variants = 4
+
+// At most one word in this many may become a wildcard, so that a template still says something.
+const words_per_wildcard = 3
+
+// A masked reply. Its verdict is part of it, so replies with different causes are never merged.
+pub data Shape { text: Text, verdict: Verdict }
+
+// Returns each shape's template, which is the shape with a wildcard for each word that varies.
+pub fn generalize(shapes: [Shape]) -> List<Shape> {
+  claim result.size == shapes.size
+  claim every at in 0..shapes.size { result[at].verdict == shapes[at].verdict }
+
+  var templates = copy shapes
+  loop {
+    // One round's merges can reveal more.
+    merges = find_merges(Set.of(templates).keys())
+    if merges.is_empty() { return templates }
+    for at in 0..templates.size {
+      if merges.get(templates[at]) is some(text) { templates[at].text = text }
+    }
+  }
+}
+
+// Returns a new text for each shape that has enough variants. It always has more wildcards.
+fn find_merges(shapes: [Shape]) -> Map<Shape, Text> {
+  var merges = Map<Shape, Text>()
+  for _, family in shapes.group_by(shape => family_of(shape)) {
+    if family.size < min_variants { continue }
+
+    // When two words vary independently, each of their values is in many shapes, and is only rare
+    // beside the fixed words.
+    for max_uses in [min_variants - 1, family.size / min_variants] {
+      count_before = merges.size
+      for text, variants in proposals(family, max_uses) {
+        if variants.size < min_variants { continue }
+        for at in variants {
+          if family[at].text != text { merges[family[at]] = text }
+        }
+      }
+
+      if merges.size > count_before { break }
+    }
+  }
+
+  merges
+}
+
+// Only shapes with the same verdict, length and codes are compared.
+data Family { verdict: Verdict, word_count: Int, codes: List<(Int, Text)> }
+
+fn family_of(shape: Shape) -> Family {
+  words = shape.text.words().list()
+  var code_words = List<(Int, Text)>()
+  for at, word in words {
+    if has_code(word) { code_words.push((at, word)) }
+  }
+
+  Family { verdict: shape.verdict, word_count: words.size, codes: code_words }
+}
+
+// Masking leaves no digits but those of the codes.
+fn has_code(word: Str) -> Bool { word.bytes.any(byte => byte.is_digit()) }
+
+// Each shape proposes to mask its rare words, which at most `max_uses` shapes have in that place.
+// Returns the positions in `family` of the shapes behind each proposal.
+fn proposals(family: [Shape], max_uses: Int) -> Map<Text, List<Int>> {
+  var uses = Map<(Int, Text), Int>()
+  for shape in family {
+    for position, word in shape.text.words().list() { uses.increment((position, word)) }
+  }
+
+  var proposed = Map<Text, List<Int>>()
+  for at, shape in family {
+    var words = shape.text.words().list()
+    for position, edit word in words {
+      if uses[(position, word)] <= max_uses { word = wildcard }
+    }
+
+    plain_words = words.count(word => not has_code(word))
+    if words.count(word => word == wildcard) * words_per_wildcard <= plain_words {
+      proposed.get_or_insert(words.join(" "), []).push(at)
+    }
+  }
+
+  proposed
+}

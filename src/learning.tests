@@ -1,0 +1,56 @@
+const names: List<Text> = ["acme", "birch", "cobalt", "dune"]
+
+fn unexplained(text: Str) -> Shape { Shape { text, verdict: :no_evidence } }
+
+fn templates_of(texts: [Text]) -> List<Text> {
+  Set.of(generalize(texts.map(text => unexplained(text))).map(shape => shape.text)).keys()
+}
+
+test "a word with four values is learned, and one with three isn't" {
+  texts = names.map(name => "550 account {name} is on hold")
+  expect templates_of(texts) == ["550 account <*> is on hold"]
+  expect templates_of(texts[..3]) == texts[..3]
+}
+
+test "words that vary together are learned" {
+  texts = names.map(name => "550 mail for {name} {name}son is held here")
+  expect templates_of(texts) == ["550 mail for <*> <*> is held here"]
+}
+
+test "words that vary independently are learned" {
+  texts = names.flat_map(a => ["w", "x", "y", "z"].map(b => "550 mail from {a} to {b} is held"))
+  expect templates_of(texts) == ["550 mail from <*> to <*> is held"]
+}
+
+test "a template keeps its codes, and most of its words" {
+  coded = ["5.0.0", "5.3.0", "5.4.0", "5.5.0"].map(code => "550 {code} not taken here today")
+  short = names.map(name => "550 no {name}")
+  expect templates_of(coded + short) == coded + short
+}
+
+test "a wording with another verdict isn't merged" {
+  full = Shape { text: "550 the mailbox is full", verdict: :classified(:full_mailbox) }
+  templates = generalize([full] + names.map(name => unexplained("550 the mailbox is {name}")))
+  expect templates[0] == full and templates[1].text == "550 the mailbox is <*>"
+}
+
+type Word = Int where 0 <= it <= 5
+
+test "a template only masks words, and the order of the shapes doesn't matter" (
+  choices: List<(Word, Word, Bool)>,
+) {
+  words = names + ["elm", "fir"]
+  shapes = choices.map(((a, b, is_conflicting)) => Shape {
+    text: "550 mail from {words[a]} to {words[b]} is held",
+    verdict: if is_conflicting { :conflicting } else { :no_evidence },
+  })
+
+  templates = generalize(shapes)
+  expect generalize(shapes.reversed()) == templates.reversed()
+  for at, shape in shapes {
+    kept = templates[at].text.words().list()
+    for position, word in shape.text.words().list() {
+      expect kept[position] == word or kept[position] == "<*>"
+    }
+  }
+}
