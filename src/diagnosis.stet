@@ -32,6 +32,7 @@ fn phrases_about_sender() -> Phrases {
 
 pub type Diagnosis {
   pub readonly example: Redacted,
+  pub readonly with_name: Redacted?,  // The reply before the bare name was masked, if it had one.
   pub readonly clues: List<Clue>,
   pub readonly verdict: Verdict,
 }
@@ -47,7 +48,9 @@ pub fn diagnose(reply: Str, recipient: Recipient, rules: Rules) -> Diagnosis {
   // Addresses are masked first, so that spam@x.example isn't evidence. The bare name is masked
   // last, or a recipient called "sender" would erase the evidence in "sender unknown".
   clues = find_clues(redacted.text, rules)
-  Diagnosis { example: redacted.hide_name(recipient), clues, verdict: causes.judge(clues) }
+  example = redacted.hide_name(recipient)
+  with_name = if example.text == redacted.text { none } else { some(redacted) }
+  Diagnosis { example, with_name, clues, verdict: causes.judge(clues) }
 }
 
 fn find_clues(text: Str, rules: Rules) -> List<Clue> {

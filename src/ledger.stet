@@ -1,11 +1,18 @@
 // Keeps one entry for each message and recipient pair, whatever order its attempts come in.
 import ./attempts { Recipient, Status }
+import ./catalog { ShapeId }
+import ./causes { Verdict }
 
 // A pair is `delayed` if it was delivered, but also refused at least once.
 pub type Outcome = delivered | delayed | waiting | bounced | expired
 
-// What the ledger needs to know of an attempt.
-pub data Event { at: Moment, status: Status }
+// What the ledger needs to know of an attempt. Only a refusal has a shape and a verdict.
+pub data Event {
+  at: Moment,
+  status: Status,
+  shape: ShapeId? = none,
+  verdict: Verdict = :no_evidence,
+}
 
 // `ending` is the attempt that settles the pair's outcome, and `refusal` is the one that's blamed
 // for its trouble.
@@ -22,8 +29,12 @@ fn ending_rank(event: Event) -> (Bool, Moment, Int) {
   (event.status != :deferred, event.at, Int(event.status))
 }
 
-// A bounce is blamed before any other refusal, and otherwise the latest is.
-fn blame_rank(event: Event) -> (Bool, Moment) { (event.status == :bounced, event.at) }
+// A bounce is blamed before any other refusal, and otherwise the latest is. But an expiry often
+// says only that time ran out, and then the deferral before it says why.
+fn blame_rank(event: Event) -> (Bool, Bool, Moment) {
+  is_bare_expiry = event.status == :expired and event.verdict == :no_evidence
+  (event.status == :bounced, not is_bare_expiry, event.at)
+}
 
 pub fn Pair.new(first: Event) -> Pair {
   Pair { ending: first, refusal: if first.status == :delivered { none } else { first } }

@@ -34,6 +34,15 @@ test "a bounce is blamed, even if a deferral is logged after it" {
   expect pair_of([event_at(0, :deferred), bounce, event_at(2, :deferred)]).refusal == bounce
 }
 
+test "an expiry is only blamed if it gives a reason, or there's nothing else" {
+  deferral = event_at(0, :deferred)
+  bare = event_at(1, :expired)
+  explained = Event { ..bare, verdict: :classified(:blocked_sender) }
+  expect pair_of([deferral, bare]).refusal == deferral
+  expect pair_of([deferral, explained]).refusal == explained
+  expect pair_of([bare]).refusal == bare
+}
+
 test "a log that's read backward, or twice, has the same outcome" (
   first: (Second, Status),
   rest: List<(Second, Status)>,

@@ -5,11 +5,18 @@ import system
 import ./attempts { BadHeader, LogReader, Row }
 import ./digest { Intake }
 import ./report
+import ./rules { Rules }
 
 const max_bad_rows_shown = 10
 
 // Digests logs of delivery attempts. With no LOG, it reads standard input.
-data Options { logs: List<cli.FileOrDash> }
+data Options {
+  logs: List<cli.FileOrDash>,
+  rules: cli.File?,  // the team's phrase rules, in place of the default ones
+  top: Top = 10,     // how many entries each list shows
+}
+
+type Top = Size where it >= 1
 
 Options is cli.Cli { logs as "LOG" }
 
@@ -17,6 +24,14 @@ Options is cli.Cli { logs as "LOG" }
 type Failure = bad_input(Text) | write_failed(Text)
 
 fn warn(message: Str) { Log.line("bounce-digest: {system.unquoted_line(message)}") }
+
+fn read_rules(file: cli.File?) -> Rules {
+  named = file else return Rules.default()
+  text = io.read_text(named.path()) catch e { fail Failure.bad_input("{e.unquoted()}") }
+  Rules.parse(text) catch bad {
+    fail Failure.bad_input("{named.text()}:{bad.line}: {bad.reason}")
+  }
+}
 
 fn add_row(edit intake: Intake, log_name: Str, row: Row) {
   match row {
@@ -47,11 +62,11 @@ fn read_log(edit intake: Intake, file: cli.File?) {
 }
 
 fn run(options: Options) -> u8 {
-  var intake = Intake.new()
+  var intake = Intake.new(read_rules(options.rules))
   if options.logs.is_empty() { read_log(edit intake, none) }
   for log in options.logs { read_log(edit intake, log.file()) }
 
-  io.write_stdout(report.render(intake.digest())) catch e {
+  io.write_stdout(report.render(intake.digest(), options.top)) catch e {
     fail Failure.write_failed("the digest is incomplete: {e.unquoted()}")
   }
 

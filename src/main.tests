@@ -52,3 +52,37 @@ test "a pair's retries count once, even across logs" with scenarios {
     expect output.contains("delayed        1  100.0%\n")
   })
 }
+
+// A log in which each reply bounces a message of its own to ann@x.example.
+fn bounces(replies: [Str]) -> Text {
+  var log = copy header
+  for at, reply in replies {
+    log.add("2027-01-07T09:00:00Z,m{at},ann@x.example,acme,bounced,{reply}\n")
+  }
+
+  log
+}
+
+test "the team's rules replace the default ones" with scenarios {
+  with_tool(() => {
+    log = bounces(["550 ann@x.example is over quota", "550 error S3150"])
+    expect run_command("", input: log).stdout.contains(`full mailbox, by "over quota"`)
+
+    write_file("team.rules", "blocked_sender: S3150\n")
+    output = run_command("--rules team.rules", input: log).stdout
+    expect output.contains(`blocked sender, by "S3150"`) and not output.contains("full mailbox, by")
+
+    write_file("team.rules", "\nS3150\n")
+    expect run_command("--rules team.rules") == refused("team.rules:2: expected CAUSE: PHRASE")
+    expect run_command("--rules gone") == refused("gone: no such file or folder")
+  })
+}
+
+test "a list that's cut short says so" with scenarios {
+  with_tool(() => {
+    output = run_command("--top 1", input: bounces(["550 no", "", "", "550 never"])).stdout
+    expect output.contains("UNCLASSIFIED TEMPLATES\n(no reply)\n")
+    expect output.contains("... and 2 more\n") and not output.contains("550 n")
+    expect run_command("--top 0 log.csv").exit_code == 2
+  })
+}

@@ -1,0 +1,73 @@
+// Collects the shapes of all refusals as they're read, and then groups them into templates.
+import ./causes { Clue, Verdict }
+import ./diagnosis { Diagnosis }
+import ./learning { Shape }
+import ./masks
+import ./privacy { Redacted }
+
+// A shape's position in its Catalog.
+pub type ShapeId = distinct u32
+
+pub data Example { at: Moment, reply: Redacted, clues: List<Clue> }
+
+// Breaking a tie by the text keeps the choice from depending on the log's order.
+fn Example.keep_earlier(edit self, at: Moment, reply: Redacted, clues: [Clue]) {
+  if (at, reply.text[..]) < (@at, @reply.text[..]) { self = Example { at, reply, clues } }
+}
+
+// `with_name` is the shape with the recipient's bare name left in, if that's the same every time.
+type Sightings { refusals: Int, earliest: Example, with_name: Text? }
+
+pub type Catalog { shapes: Map<Shape, Sightings> = Map() }
+
+pub fn Catalog.new() -> Catalog { Catalog {} }
+
+pub fn Catalog.add(edit self, diagnosis: Diagnosis, at: Moment) -> ShapeId {
+  shape = Shape { text: masks.shape_of(diagnosis.example), verdict: diagnosis.verdict }
+  with_name = diagnosis.with_name.map(reply => masks.shape_of(reply))
+  position = @shapes.position(shape) else {
+    earliest = Example { at, reply: diagnosis.example, clues: diagnosis.clues }
+    @shapes.position_or_insert(shape, Sightings { refusals: 0, earliest, with_name })
+  }
+
+  edit sightings = @shapes.value_at(position)
+  sightings.refusals += 1
+  sightings.earliest.keep_earlier(at, diagnosis.example, diagnosis.clues)
+  if sightings.with_name != with_name { sightings.with_name = none }
+  ShapeId(u32(position))
+}
+
+pub data Template {
+  text: Text,
+  verdict: Verdict,
+  refusals: Int,  // Every attempt that was refused this way, including retries.
+  pairs: Int,     // The pairs whose trouble is blamed on it.
+  earliest: Example,
+}
+
+// `blamed` says how many pairs blame each shape. The templates with the most pairs come first.
+pub fn Catalog.templates(self, blamed: Map<ShapeId, Int>) -> List<Template> {
+  shapes = @shapes.map((shape, sightings) => @usual_shape(shape, sightings))
+  var templates = Map<Shape, Template>()
+  for position, general in learning.generalize(shapes) {
+    Sightings { refusals, earliest, .. } = @shapes.value_at(position)
+    edit template = templates.get_or_insert_by(general, () => {
+      Template { text: general.text, verdict: general.verdict, refusals: 0, pairs: 0, earliest }
+    })
+
+    template.refusals += refusals
+    template.pairs += blamed.get(ShapeId(u32(position))) else 0
+    template.earliest.keep_earlier(earliest.at, earliest.reply, earliest.clues)
+  }
+
+  templates.values()
+    .sorted_by(it => (-it.pairs, -it.refusals, it.text[..], it.earliest.reply.text[..]))
+}
+
+// In "mail is refused", sent to mail@x.example, the masked name was really one of the fixed words.
+// That shows when other recipients got the same words.
+fn Catalog.usual_shape(self, shape: Shape, sightings: Sightings) -> Shape {
+  text = sightings.with_name else return shape
+  usual = Shape { text, verdict: shape.verdict }
+  if @shapes.has(usual) { usual } else { shape }
+}

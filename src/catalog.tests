@@ -1,0 +1,53 @@
+import ./attempts { Recipient }
+import ./rules { Rules }
+
+const default_rules = Rules.default()
+
+// Each refusal is a recipient's name and a reply. They're a second apart, and each is its own pair.
+fn templates_of(refusals: [(Str, Str)]) -> List<Template> {
+  var catalog = Catalog.new(), blamed = Map<ShapeId, Int>()
+  for second, (name, reply) in refusals {
+    found = diagnosis.diagnose(reply, Recipient { name, domain: "x.example" }, default_rules)
+    blamed.increment(catalog.add(found, Moment.from_seconds(second)))
+  }
+
+  catalog.templates(blamed)
+}
+
+fn summary(refusals: [(Str, Str)]) -> List<Text> {
+  templates_of(refusals).map(it => "{it.pairs} {it.verdict.cause().name}: {it.text}")
+}
+
+test "replies that differ only in their values share a template, with the earliest as its example" {
+  [template] = templates_of([
+    ("ann", "550 5.1.1 <ann@x.example> unknown, id 9f3k"),
+    ("bob", "550-5.1.1 bob unknown,\n550 5.1.1 id 1a2b"),
+  ]) else panic("expected one template")
+  expect template.text == "550 5.1.1 <recipient> unknown, id <id>"
+  expect template.refusals == 2 and template.pairs == 2
+  expect template.earliest.reply.text == "550 5.1.1 <recipient> unknown, id 9f3k"
+}
+
+test "learned templates add up their shapes, and the commonest comes first" {
+  expect summary([
+    ("ann", "552 mailbox full"),
+    ("ann", "550 account acme is on hold"),
+    ("ann", "550 account birch is on hold"),
+    ("ann", "550 account cobalt is on hold"),
+    ("ann", "550 account dune is on hold"),
+  ]) == ["4 unclassified: 550 account <*> is on hold", "1 full_mailbox: 552 mailbox full"]
+}
+
+test "a refusal of the sender doesn't join a bad address that's worded the same" {
+  expect summary([
+    ("ann", "550 5.1.1 see https://x.example/users"),
+    ("bob", "550 5.1.1 see https://x.example/users"),
+    ("cat", "550 5.1.1 see https://x.example/sender"),
+  ]) == ["2 bad_address: 550 5.1.1 see <url>", "1 unclassified: 550 5.1.1 see <url>"]
+}
+
+test "a recipient whose name is one of the fixed words doesn't make a template of its own" {
+  expect summary([("mail", "550 mail is refused"), ("ann", "550 mail is refused")])
+    == ["2 unclassified: 550 mail is refused"]
+  expect summary([("ann", "550 ann is refused")]) == ["1 unclassified: 550 <recipient> is refused"]
+}
