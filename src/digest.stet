@@ -1,19 +1,35 @@
 // Gathers attempts as they're read, and then works out all that the digest says.
 import ./attempts { Attempt }
 import ./catalog { Catalog, ShapeId, Template }
+import ./causes { Cause }
 import ./diagnosis
-import ./ledger { Event, Ledger, Outcome }
+import ./ledger { CustomerId, Event, Ledger, ProviderId, Route }
 import ./rules { Rules }
+import ./totals { Counts }
 
 pub data Period { first: Moment, last: Moment }
 
+// A provider or a customer.
+pub data Group { name: Text, counts: Counts }
+
+// Each list has the most trouble first.
 pub data Digest {
   attempts: Int,
   bad_rows: Int,
   period: Period?,
-  outcomes: List<(Outcome, Int)>,
+  total: Counts,
+  causes: List<(Cause, Counts)>,
+  providers: List<Group>,
+  customers: List<Group>,
   templates: List<Template>,
 }
+
+// Numbers each name by when it was first seen.
+type Names { seen: Map<Text, ()> = Map() }
+
+fn Names.id(edit self, name: Str) -> u32 { u32(@seen.position_or_insert(name, ())) }
+
+fn Names.name(self, id: u32) -> Str { @seen.key_at(id) }
 
 pub type Intake {
   rules: Rules,
@@ -22,6 +38,8 @@ pub type Intake {
   period: Period? = none,
   ledger: Ledger = Ledger.new(),
   catalog: Catalog = Catalog.new(),
+  customers: Names = Names {},
+  providers: Names = Names {},
 }
 
 pub fn Intake.new(take rules: Rules) -> Intake { Intake { rules } }
@@ -33,7 +51,13 @@ pub fn Intake.add(edit self, attempt: Attempt) {
   @attempts += 1
   @period = Period { first: min(@period?.first else at, at), last: max(@period?.last else at, at) }
 
-  var event = Event { at, status: attempt.status }
+  provider = @rules.provider(attempt.provider, attempt.recipient.domain)
+  route = Route {
+    customer: CustomerId(@customers.id(attempt.customer)),
+    provider: ProviderId(@providers.id(provider)),
+  }
+
+  var event = Event { at, status: attempt.status, route }
   if attempt.status != :delivered {
     found = diagnosis.diagnose(attempt.reply, attempt.recipient, @rules)
     event.shape = @catalog.add(found, at)
@@ -44,15 +68,42 @@ pub fn Intake.add(edit self, attempt: Attempt) {
 }
 
 pub fn Intake.digest(self) -> Digest {
-  outcomes = Outcome.all.map(outcome => {
-    (outcome, @ledger.pairs.count((_, pair) => pair.outcome() == outcome))
-  })
+  Digest {
+    attempts: @attempts,
+    bad_rows: @bad_rows,
+    period: @period,
+    total: totals.count_by(@ledger.pairs, _ => true).get(true) else Counts.new(),
+    causes: @ranked_causes(),
+    providers: ranked(
+      totals.count_by(@ledger.pairs, pair => u32(pair.route().provider)),
+      @providers,
+    ),
+    customers: ranked(
+      totals.count_by(@ledger.pairs, pair => u32(pair.route().customer)),
+      @customers,
+    ),
+    templates: @templates(),
+  }
+}
 
+fn Intake.ranked_causes(self) -> List<(Cause, Counts)> {
+  totals
+    .count_by(@ledger.pairs, pair => pair.cause())
+    .filter_map((cause, counts) => (try cause, counts))
+    .sorted_by(((cause, counts)) => (-counts.pairs, Int(cause)))
+}
+
+fn ranked(counts_by_id: Map<u32, Counts>, names: Names) -> List<Group> {
+  counts_by_id
+    .map((id, counts) => Group { name: names.name(id), counts })
+    .sorted_by(group => (-group.counts.troubled(), -group.counts.pairs, group.name[..]))
+}
+
+fn Intake.templates(self) -> List<Template> {
   var blamed = Map<ShapeId, Int>()
   for _, pair in @ledger.pairs {
     if pair.refusal?.shape is some(shape) { blamed.increment(shape) }
   }
 
-  templates = @catalog.templates(blamed)
-  Digest { attempts: @attempts, bad_rows: @bad_rows, period: @period, outcomes, templates }
+  @catalog.templates(blamed)
 }

@@ -1,15 +1,21 @@
 // Keeps one entry for each message and recipient pair, whatever order its attempts come in.
 import ./attempts { Recipient, Status }
 import ./catalog { ShapeId }
-import ./causes { Verdict }
+import ./causes { Cause, Verdict }
 
 // A pair is `delayed` if it was delivered, but also refused at least once.
 pub type Outcome = delivered | delayed | waiting | bounced | expired
+
+// Each customer and each provider has a number, so that millions of pairs needn't hold its name.
+pub type CustomerId = distinct u32
+pub type ProviderId = distinct u32
+pub data Route { customer: CustomerId, provider: ProviderId }
 
 // What the ledger needs to know of an attempt. Only a refusal has a shape and a verdict.
 pub data Event {
   at: Moment,
   status: Status,
+  route: Route,
   shape: ShapeId? = none,
   verdict: Verdict = :no_evidence,
 }
@@ -66,6 +72,16 @@ pub fn Pair.outcome(self) -> Outcome {
     :expired => :expired
   }
 }
+
+pub fn Pair.cause(self) -> Cause? {
+  // Every pair has a cause, unless it was delivered with no trouble.
+  claim (result is none) == (@outcome() == :delivered)
+
+  @refusal.map(event => event.verdict.cause())
+}
+
+// A retry may go to another provider, and the trouble belongs to the one that refused.
+pub fn Pair.route(self) -> Route { @refusal?.route else @ending.route }
 
 // The order of a pair's rows doesn't change its outcome, and nor does a row that's logged twice.
 pub proof fn outcome_ignores_order(pair: Pair, a: Event, b: Event) {

@@ -1,7 +1,11 @@
 type Second = Int where 0 <= it <= 3
 
+fn route_to(provider: u32) -> Route {
+  Route { customer: CustomerId(0), provider: ProviderId(provider) }
+}
+
 fn event_at(second: Int, status: Status) -> Event {
-  Event { at: Moment.from_seconds(second), status }
+  Event { at: Moment.from_seconds(second), status, route: route_to(0) }
 }
 
 fn pair_of(events: [Event]) -> Pair {
@@ -41,6 +45,12 @@ test "an expiry is only blamed if it gives a reason, or there's nothing else" {
   expect pair_of([deferral, bare]).refusal == deferral
   expect pair_of([deferral, explained]).refusal == explained
   expect pair_of([bare]).refusal == bare
+}
+
+test "trouble belongs to the provider that refused" {
+  delivery = Event { ..event_at(1, :delivered), route: route_to(1) }
+  expect pair_of([event_at(0, :deferred), delivery]).route() == route_to(0)
+  expect pair_of([delivery]).route() == route_to(1)
 }
 
 test "a log that's read backward, or twice, has the same outcome" (

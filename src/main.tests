@@ -86,3 +86,18 @@ test "a list that's cut short says so" with scenarios {
     expect run_command("--top 0 log.csv").exit_code == 2
   })
 }
+
+test "a table that's cut short still adds up" with scenarios {
+  with_tool(() => {
+    write_file("birch.csv", bounces(["550 5.1.1 no"]).replace("acme", "birch"))
+    write_file(
+      "cobalt.csv",
+      (header + delivery).replace("m1,ann@x.example,acme", "m2,bo@x.example,cobalt"),
+    )
+    expect run_command("--top 1 log.csv birch.csv cobalt.csv").stdout.contains("""
+      customer  pairs  trouble    rate  bad address  full mailbox  slowdown  blocked sender  unclassified
+      birch         1        1  100.0%            1             0         0               0             0
+      (2 more)      2        0    0.0%            0             0         0               0             0
+      """)
+  })
+}

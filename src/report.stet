@@ -1,7 +1,12 @@
 // Lays out a digest as text for a terminal.
 import unicode
 import ./catalog { Template }
-import ./digest { Digest }
+import ./causes { Cause }
+import ./digest { Digest, Group }
+import ./ledger { Outcome }
+import ./totals { Counts }
+
+const troubled_outcomes: List<Outcome> = [:bounced, :expired, :waiting, :delayed]
 
 // No list has more than `top` entries, and each says what it leaves out.
 pub fn render(digest: Digest, top: Size) -> Text {
@@ -9,14 +14,17 @@ pub fn render(digest: Digest, top: Size) -> Text {
   unclassified = digest.templates.filter(template => template.verdict is not :classified(_))
   [
     heading(digest),
-    outcomes(digest),
+    section("FINAL OUTCOMES", outcome_table(digest.total)),
+    section("TROUBLE BY CAUSE", cause_table(digest)),
+    section("TROUBLE BY PROVIDER", group_table("provider", digest.providers, top)),
+    section("TROUBLE BY CUSTOMER", group_table("customer", digest.customers, top)),
     section("CLASSIFIED TEMPLATES", template_list(classified, top)),
     section("UNCLASSIFIED TEMPLATES", template_list(unclassified, top)),
   ].join("\n")
 }
 
 fn heading(digest: Digest) -> Text {
-  pairs = digest.outcomes.sum(((_, count)) => count)
+  pairs = digest.total.pairs
   var text = "Bounce reason digest"
   if digest.period is some(period) { text.add(", {period.first} to {period.last}") }
   text.add("\n{digest.attempts.with_noun("attempt", "attempts")} for ")
@@ -28,14 +36,59 @@ fn heading(digest: Digest) -> Text {
   text
 }
 
-fn outcomes(digest: Digest) -> Text {
-  pairs = digest.outcomes.sum(((_, count)) => count)
+fn outcome_table(total: Counts) -> Text {
   var rows: List<List<Text>> = [["outcome", "pairs", "share"]]
-  for (outcome, count) in digest.outcomes {
-    rows.push([outcome.name, count.with_commas(), percent(count, pairs)])
+  for outcome in Outcome.all {
+    count = total.with_outcome(outcome)
+    rows.push([outcome.name, count.with_commas(), percent(count, total.pairs)])
   }
 
-  section("FINAL OUTCOMES", unicode.format_table(rows, [:left, :right, :right]))
+  number_table(rows)
+}
+
+fn cause_table(digest: Digest) -> Text {
+  var rows: List<List<Text>> = [
+    ["cause", "pairs", "share"] + troubled_outcomes.map(it => copy it.name),
+  ]
+  for (cause, counts) in digest.causes {
+    rows.push(
+      [cause.label, counts.pairs.with_commas(), percent(counts.pairs, digest.total.troubled())]
+        + troubled_outcomes.map(outcome => counts.with_outcome(outcome).with_commas())
+    )
+  }
+
+  number_table(rows)
+}
+
+// The groups past `top` share a last row, so that each column still adds up to its total.
+fn group_table(title: Str, groups: [Group], top: Size) -> Text {
+  var rows: List<List<Text>> = [
+    [title, "pairs", "trouble", "rate"] + Cause.all.map(cause => copy cause.label),
+  ]
+  for at in 0..min(top, groups.size) { rows.push(group_row(groups[at].name, groups[at..at + 1])) }
+  if groups.size > top {
+    rows.push(group_row("({(groups.size - top).with_commas()} more)", groups[top..]))
+  }
+
+  number_table(rows)
+}
+
+fn group_row(name: Str, groups: [Group]) -> List<Text> {
+  pairs = groups.sum(group => group.counts.pairs)
+  troubled = groups.sum(group => group.counts.troubled())
+  by_cause =
+    Cause.all.map(cause => groups.sum(group => group.counts.with_cause(cause)).with_commas())
+  [name, pairs.with_commas(), troubled.with_commas(), percent(troubled, pairs)] + by_cause
+}
+
+// The first row has the headings, and the first column the names.
+fn number_table(rows: [List<Text>]) -> Text {
+  if rows.size == 1 { return "" }
+  unicode.format_table(rows, List.filled_by(rows[0].size, at => if at == 0 {
+    :left
+  } else {
+    :right
+  }))
 }
 
 fn template_list(templates: [Template], top: Size) -> Text {
