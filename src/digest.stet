@@ -5,12 +5,16 @@ import ./causes { Cause }
 import ./diagnosis
 import ./ledger { CustomerId, Event, Ledger, ProviderId, Route }
 import ./rules { Rules }
+import ./scope { Finding, Percent, Tally }
 import ./totals { Counts }
 
 pub data Period { first: Moment, last: Moment }
 
 // A provider or a customer.
 pub data Group { name: Text, counts: Counts }
+
+// A cause of trouble at a provider. `customer` is none unless the finding is about just one.
+pub data Problem { provider: Text, cause: Cause, customer: Text?, finding: Finding }
 
 // Each list has the most trouble first.
 pub data Digest {
@@ -19,6 +23,7 @@ pub data Digest {
   period: Period?,
   total: Counts,
   causes: List<(Cause, Counts)>,
+  problems: List<Problem>,
   providers: List<Group>,
   customers: List<Group>,
   templates: List<Template>,
@@ -67,13 +72,14 @@ pub fn Intake.add(edit self, attempt: Attempt) {
   @ledger.record(ledger.pair_key(attempt.message_id, attempt.recipient), event)
 }
 
-pub fn Intake.digest(self) -> Digest {
+pub fn Intake.digest(self, threshold: Percent) -> Digest {
   Digest {
     attempts: @attempts,
     bad_rows: @bad_rows,
     period: @period,
     total: totals.count_by(@ledger.pairs, _ => true).get(true) else Counts.new(),
     causes: @ranked_causes(),
+    problems: @problems(threshold),
     providers: ranked(
       totals.count_by(@ledger.pairs, pair => u32(pair.route().provider)),
       @providers,
@@ -91,6 +97,45 @@ fn Intake.ranked_causes(self) -> List<(Cause, Counts)> {
     .count_by(@ledger.pairs, pair => pair.cause())
     .filter_map((cause, counts) => (try cause, counts))
     .sorted_by(((cause, counts)) => (-counts.pairs, Int(cause)))
+}
+
+fn Intake.problems(self, threshold: Percent) -> List<Problem> {
+  var customers_by_provider = Map<ProviderId, List<Group>>()
+  for route, counts in totals.count_by(@ledger.pairs, pair => pair.route()) {
+    customer = Group { name: @customers.name(u32(route.customer)), counts }
+    customers_by_provider.get_or_insert(route.provider, []).push(customer)
+  }
+
+  var problems = List<Problem>()
+  for provider, customers in customers_by_provider {
+    for cause in Cause.all {
+      problems.append(problems_at(@providers.name(u32(provider)), cause, customers, threshold))
+    }
+  }
+
+  problems.sort_by(it => {
+    (-it.finding.tally.troubled, it.provider[..], Int(it.cause), it.customer else "")
+  })
+
+  problems
+}
+
+fn problems_at(
+  provider: Str,
+  cause: Cause,
+  customers: [Group],
+  threshold: Percent,
+) -> List<Problem> {
+  tallies =
+    customers.map(it => Tally { pairs: it.counts.pairs, troubled: it.counts.with_cause(cause) })
+  scope.findings(tallies, threshold).map(finding => {
+    customer: Text? = match finding.scope {
+      :one_customer(at) | :unclear(at) => customers[at].name
+      :provider_wide(_) | :small_customers(_) => none
+    }
+
+    Problem { provider, cause, customer, finding }
+  })
 }
 
 fn ranked(counts_by_id: Map<u32, Counts>, names: Names) -> List<Group> {

@@ -47,7 +47,7 @@ fn digest_of(lines: [Line]) -> Digest {
     })
   }
 
-  intake.digest()
+  intake.digest(threshold: 10)
 }
 
 data Final { outcome: Outcome, cause: Cause?, provider: Text, customer: Text }

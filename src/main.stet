@@ -6,14 +6,16 @@ import ./attempts { BadHeader, LogReader, Row }
 import ./digest { Intake }
 import ./report
 import ./rules { Rules }
+import ./scope { Percent }
 
 const max_bad_rows_shown = 10
 
 // Digests logs of delivery attempts. With no LOG, it reads standard input.
 data Options {
   logs: List<cli.FileOrDash>,
-  rules: cli.File?,  // the team's phrase rules, in place of the default ones
-  top: Top = 10,     // how many entries each list shows
+  rules: cli.File?,         // the team's phrase rules, in place of the default ones
+  threshold: Percent = 10,  // the percentage of a customer's pairs at which it's affected
+  top: Top = 10,            // how many entries each list shows
 }
 
 type Top = Size where it >= 1
@@ -66,7 +68,7 @@ fn run(options: Options) -> u8 {
   if options.logs.is_empty() { read_log(edit intake, none) }
   for log in options.logs { read_log(edit intake, log.file()) }
 
-  io.write_stdout(report.render(intake.digest(), options.top)) catch e {
+  io.write_stdout(report.render(intake.digest(options.threshold), options.top)) catch e {
     fail Failure.write_failed("the digest is incomplete: {e.unquoted()}")
   }
 

@@ -101,3 +101,33 @@ test "a table that's cut short still adds up" with scenarios {
       """)
   })
 }
+
+// Rows for 20 messages, of which the first `bounced` get this reply and the rest are delivered.
+fn campaign(customer: Str, domain: Str, bounced: Int, reply: Str = "") -> Text {
+  var rows = ""
+  for at in 0..20 {
+    ending = if at < bounced { "bounced,{reply}" } else { "delivered,250 ok" }
+    rows.add("2027-01-07T09:00:00Z,{customer}{at},ann@{domain},{customer},{ending}\n")
+  }
+
+  rows
+}
+
+test "one customer's trouble is told from a provider-wide problem" with scenarios {
+  with_tool(() => {
+    log = header
+      + campaign("acme", "gmail.com", 0)
+      + campaign("birch", "gmail.com", 9, "550 5.1.1 no")
+      + campaign("acme", "hotmail.com", 5, "550 5.7.1 no")
+      + campaign("birch", "outlook.com", 15, "550 5.7.1 no")
+      + campaign("acme", "x.example", 6, "552 5.2.2 no")
+    expect run_command("", input: log).stdout.contains("""
+      WHOSE PROBLEM
+      scope          provider   cause           who          their pairs       others' pairs
+      provider-wide  microsoft  blocked sender  2 customers  20 of 40 (50.0%)  -
+      one customer   google     bad address     birch        9 of 20 (45.0%)   0 of 20 (0.0%)
+      unclear        x.example  full mailbox    acme         6 of 20 (30.0%)   none
+      """)
+    expect run_command("--threshold 80", input: log).stdout.contains("WHOSE PROBLEM\nnone\n")
+  })
+}

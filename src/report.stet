@@ -2,8 +2,9 @@
 import unicode
 import ./catalog { Template }
 import ./causes { Cause }
-import ./digest { Digest, Group }
+import ./digest { Digest, Group, Problem }
 import ./ledger { Outcome }
+import ./scope { Finding, Tally }
 import ./totals { Counts }
 
 const troubled_outcomes: List<Outcome> = [:bounced, :expired, :waiting, :delayed]
@@ -16,6 +17,7 @@ pub fn render(digest: Digest, top: Size) -> Text {
     heading(digest),
     section("FINAL OUTCOMES", outcome_table(digest.total)),
     section("TROUBLE BY CAUSE", cause_table(digest)),
+    section("WHOSE PROBLEM", problem_table(digest.problems, top)),
     section("TROUBLE BY PROVIDER", group_table("provider", digest.providers, top)),
     section("TROUBLE BY CUSTOMER", group_table("customer", digest.customers, top)),
     section("CLASSIFIED TEMPLATES", template_list(classified, top)),
@@ -58,6 +60,43 @@ fn cause_table(digest: Digest) -> Text {
   }
 
   number_table(rows)
+}
+
+fn problem_table(problems: [Problem], top: Size) -> Text {
+  if problems.is_empty() { return "" }
+  var rows: List<List<Text>> = [
+    ["scope", "provider", "cause", "who", "their pairs", "others' pairs"],
+  ]
+  for problem in problems.first_items(top) {
+    (scope_name, who) = scope_and_who(problem)
+    Finding { tally, others, .. } = problem.finding
+    others_text = others.map(it => tally_text(it)) else "-"
+    rows.push([
+      scope_name,
+      problem.provider,
+      problem.cause.label,
+      who,
+      tally_text(tally),
+      others_text,
+    ])
+  }
+
+  unicode.format_table(rows, []) + more_line(problems.size, top)
+}
+
+fn scope_and_who(problem: Problem) -> (Text, Text) {
+  match problem.finding.scope {
+    :provider_wide(count) => ("provider-wide", "{count.with_commas()} customers")
+    :one_customer(_) => ("one customer", problem.customer else panic("the digest names it"))
+    :unclear(_) => ("unclear", problem.customer else panic("the digest names it"))
+    :small_customers(count) => ("unclear", "{count.with_commas()} small customers")
+  }
+}
+
+fn tally_text(tally: Tally) -> Text {
+  if tally.pairs == 0 { return "none" }
+  share = percent(tally.troubled, tally.pairs)
+  "{tally.troubled.with_commas()} of {tally.pairs.with_commas()} ({share})"
 }
 
 // The groups past `top` share a last row, so that each column still adds up to its total.
