@@ -1,6 +1,7 @@
 // Collects the shapes of all refusals as they're read, and then groups them into templates.
 import ./causes { Clue, Verdict }
 import ./diagnosis { Diagnosis }
+import ./known { Known }
 import ./learning { Shape }
 import ./masks
 import ./privacy { Redacted }
@@ -43,21 +44,30 @@ pub data Template {
   refusals: Int,  // Every attempt that was refused this way, including retries.
   pairs: Int,     // The pairs whose trouble is blamed on it.
   earliest: Example,
+  is_new: Bool,  // No known template stands for any of its shapes.
 }
 
 // `blamed` says how many pairs blame each shape. The templates with the most pairs come first.
-pub fn Catalog.templates(self, blamed: Map<ShapeId, Int>) -> List<Template> {
+pub fn Catalog.templates(self, blamed: Map<ShapeId, Int>, known: Known) -> List<Template> {
   shapes = @shapes.map((shape, sightings) => @usual_shape(shape, sightings))
   var templates = Map<Shape, Template>()
   for position, general in learning.generalize(shapes) {
     Sightings { refusals, earliest, .. } = @shapes.value_at(position)
     edit template = templates.get_or_insert_by(general, () => {
-      Template { text: general.text, verdict: general.verdict, refusals: 0, pairs: 0, earliest }
+      Template {
+        text: general.text,
+        verdict: general.verdict,
+        refusals: 0,
+        pairs: 0,
+        earliest,
+        is_new: true,
+      }
     })
 
     template.refusals += refusals
     template.pairs += blamed.get(ShapeId(u32(position))) else 0
     template.earliest.keep_earlier(earliest.at, earliest.reply, earliest.clues)
+    if known.covers(shapes[position].text) { template.is_new = false }
   }
 
   templates.values()

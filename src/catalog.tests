@@ -11,7 +11,7 @@ fn templates_of(refusals: [(Str, Str)]) -> List<Template> {
     blamed.increment(catalog.add(found, Moment.from_seconds(second)))
   }
 
-  catalog.templates(blamed)
+  catalog.templates(blamed, Known.empty())
 }
 
 fn summary(refusals: [(Str, Str)]) -> List<Text> {

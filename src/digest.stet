@@ -3,6 +3,7 @@ import ./attempts { Attempt }
 import ./catalog { Catalog, ShapeId, Template }
 import ./causes { Cause }
 import ./diagnosis
+import ./known { Known }
 import ./ledger { CustomerId, Event, Ledger, ProviderId, Route }
 import ./rules { Rules }
 import ./scope { Finding, Percent, Tally }
@@ -27,6 +28,7 @@ pub data Digest {
   providers: List<Group>,
   customers: List<Group>,
   templates: List<Template>,
+  has_history: Bool,  // If this is false, nothing says which templates are new.
 }
 
 // Numbers each name by when it was first seen.
@@ -72,7 +74,7 @@ pub fn Intake.add(edit self, attempt: Attempt) {
   @ledger.record(ledger.pair_key(attempt.message_id, attempt.recipient), event)
 }
 
-pub fn Intake.digest(self, threshold: Percent) -> Digest {
+pub fn Intake.digest(self, threshold: Percent, known: Known?) -> Digest {
   Digest {
     attempts: @attempts,
     bad_rows: @bad_rows,
@@ -88,7 +90,8 @@ pub fn Intake.digest(self, threshold: Percent) -> Digest {
       totals.count_by(@ledger.pairs, pair => u32(pair.route().customer)),
       @customers,
     ),
-    templates: @templates(),
+    templates: @templates(known else Known.empty()),
+    has_history: known is not none,
   }
 }
 
@@ -144,11 +147,11 @@ fn ranked(counts_by_id: Map<u32, Counts>, names: Names) -> List<Group> {
     .sorted_by(group => (-group.counts.troubled(), -group.counts.pairs, group.name[..]))
 }
 
-fn Intake.templates(self) -> List<Template> {
+fn Intake.templates(self, known: Known) -> List<Template> {
   var blamed = Map<ShapeId, Int>()
   for _, pair in @ledger.pairs {
     if pair.refusal?.shape is some(shape) { blamed.increment(shape) }
   }
 
-  @catalog.templates(blamed)
+  @catalog.templates(blamed, known)
 }

@@ -47,7 +47,7 @@ fn digest_of(lines: [Line]) -> Digest {
     })
   }
 
-  intake.digest(threshold: 10)
+  intake.digest(threshold: 10, known: none)
 }
 
 data Final { outcome: Outcome, cause: Cause?, provider: Text, customer: Text }

@@ -3,7 +3,9 @@ import cli
 import io
 import system
 import ./attempts { BadHeader, LogReader, Row }
+import ./catalog { Template }
 import ./digest { Intake }
+import ./known { Known }
 import ./report
 import ./rules { Rules }
 import ./scope { Percent }
@@ -14,9 +16,11 @@ const max_bad_rows_shown = 10
 data Options {
   logs: List<cli.FileOrDash>,
   rules: cli.File?,         // the team's phrase rules, in place of the default ones
+  known: cli.File?,         // the templates seen before, so that the digest can show new ones
+  remember: Bool,           // add this run's templates to the --known file, creating it if need be
   threshold: Percent = 10,  // the percentage of a customer's pairs at which it's affected
   top: Top = 10,            // how many entries each list shows
-}
+} where not remember or known is not none, "--remember needs --known"
 
 type Top = Size where it >= 1
 
@@ -32,6 +36,38 @@ fn read_rules(file: cli.File?) -> Rules {
   text = io.read_text(named.path()) catch e { fail Failure.bad_input("{e.unquoted()}") }
   Rules.parse(text) catch bad {
     fail Failure.bad_input("{named.text()}:{bad.line}: {bad.reason}")
+  }
+}
+
+fn read_known(file: cli.File, may_be_missing: Bool) -> Known {
+  contents = io.read(file.path()) catch e {
+    if e.reason is :missing and may_be_missing { return Known.empty() }
+    fail Failure.bad_input("{e.unquoted()}")
+  }
+
+  parse_known(file, contents)
+}
+
+fn parse_known(file: cli.File, contents: [u8]) -> Known {
+  Known.parse(contents) catch _ {
+    fail Failure.bad_input("{file.text()}: this isn't a file of known templates")
+  }
+}
+
+// The file is read again, since another run may have added to it meanwhile.
+fn remember(file: cli.File, templates: [Template]) {
+  io.update(file.path(), contents => {
+    var known = parse_known(file, contents else "")
+    for template in templates { known.add(template.text) }
+    known.file_text().bytes
+  }) catch io.Error(e) {
+    fail Failure.write_failed("the templates may not have been remembered: {e.unquoted()}")
+  }
+}
+
+fn print_digest(text: Str) {
+  io.write_stdout(text) catch e {
+    fail Failure.write_failed("the digest is incomplete: {e.unquoted()}")
   }
 }
 
@@ -64,13 +100,19 @@ fn read_log(edit intake: Intake, file: cli.File?) {
 }
 
 fn run(options: Options) -> u8 {
+  // A template only stops being new once its digest has been printed, and only on request.
+  claim before remember(_, _) { io.write_stdout returned _ }
+  claim if not options.remember { remember never called }
+  claim never uses files except [files.read, remember]
+
+  known = options.known.map(file => read_known(file, may_be_missing: options.remember))
   var intake = Intake.new(read_rules(options.rules))
   if options.logs.is_empty() { read_log(edit intake, none) }
   for log in options.logs { read_log(edit intake, log.file()) }
 
-  io.write_stdout(report.render(intake.digest(options.threshold), options.top)) catch e {
-    fail Failure.write_failed("the digest is incomplete: {e.unquoted()}")
-  }
+  digest = intake.digest(options.threshold, known)
+  print_digest(report.render(digest, options.top))
+  if options.remember and options.known is some(file) { remember(file, digest.templates) }
 
   if intake.bad_rows == 0 { return 0 }
   warn("left out {intake.bad_rows.with_noun("bad row", "bad rows")}")

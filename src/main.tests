@@ -1,5 +1,9 @@
 // These tests run the real main on a simulated machine.
-import server/scenarios { CommandResult, run_command, write_file }
+import tasks
+import server/scenarios {
+  CommandResult, check_all_or_nothing, check_concurrent, read_file, run_command, start_command,
+  write_file,
+}
 
 const header = "time,message_id,recipient,customer,status,reply\n"
 const delivery = "2027-01-07T09:00:00Z,m1,ann@x.example,acme,delivered,250 ok\n"
@@ -57,7 +61,7 @@ test "a pair's retries count once, even across logs" with scenarios {
 fn bounces(replies: [Str]) -> Text {
   var log = copy header
   for at, reply in replies {
-    log.add("2027-01-07T09:00:00Z,m{at},ann@x.example,acme,bounced,{reply}\n")
+    log.add("2027-01-07T09:00:00Z,m{at},ann@x.example,acme,bounced,\"{reply}\"\n")
   }
 
   log
@@ -129,5 +133,93 @@ test "one customer's trouble is told from a provider-wide problem" with scenario
       unclear        x.example  full mailbox    acme         6 of 20 (30.0%)   none
       """)
     expect run_command("--threshold 80", input: log).stdout.contains("WHOSE PROBLEM\nnone\n")
+  })
+}
+
+// The texts of the new templates that a run prints.
+fn new_templates(arguments: Str, log: Str) -> List<Text> {
+  result = run_command(arguments, input: log)
+  expect result.exit_code == 0
+  rest = result.stdout.cut_text("NEW TEMPLATES\n").1 else panic("every digest has that section")
+  rest.cut_text("\n\n").0.lines().filter(line => not line.starts_with(" ")).map(line => copy line)
+}
+
+test "a template is new until it's remembered" with scenarios {
+  with_tool(() => {
+    monday = bounces(["550 <ann@x.example> is gone, id 1f"])
+    tuesday = bounces(["550 ann is gone, id 2e", "550 go away"])
+    expect new_templates("--known seen --remember", monday) == ["550 <recipient> is gone, id <id>"]
+    expect new_templates("--known seen", tuesday) == ["550 go away"]
+    expect new_templates("--known seen --remember", tuesday) == ["550 go away"]
+    expect new_templates("--known seen", tuesday) == ["none"]
+    expect read_file("seen") == """
+      # bounce-digest known templates, version 1
+      550 <recipient> is gone, id <id>
+      550 go away
+
+      """
+  })
+}
+
+test "a template isn't new just because a run has more or fewer of its variants" with scenarios {
+  with_tool(() => {
+    one = bounces(["550 list a is held"])
+    four = bounces([
+      "550 list a is held", "550 list b is held", "550 list c is held", "550 list d is held",
+    ])
+    expect new_templates("--known seen --remember", one) == ["550 list a is held"]
+    expect new_templates("--known seen --remember", four) == ["none"]
+    expect new_templates("--known seen", bounces(["550 list z is held"])) == ["none"]
+  })
+}
+
+test "a wrong --known is refused, and left alone" with scenarios {
+  with_tool(() => {
+    expect run_command("--known log.csv --remember log.csv")
+      == refused("log.csv: this isn't a file of known templates")
+    expect read_file("log.csv") == header + delivery
+    expect run_command("--known gone log.csv") == refused("gone: no such file or folder")
+    expect run_command("--remember log.csv").stderr.contains("--remember needs --known")
+  })
+}
+
+test "nothing is remembered if the digest couldn't be printed" with scenarios {
+  with_tool(() => {
+    process = start_command("--known seen --remember log.csv")
+    process.close_output()
+    expect process.wait_for_exit(1m) == 3 and read_file("seen") is none
+  })
+}
+
+test "runs at the same time keep each other's templates" with scenarios {
+  with_tool(() => {
+    replies = ["550 one", "550 two", "550 three"]
+    simulate(only: [], () => {
+      _ = tasks.map(replies, reply => new_templates("--known seen --remember", bounces([reply])))
+    })
+
+    expect new_templates("--known seen", bounces(replies)) == ["none"]
+  })
+}
+
+test "two runs at once act as if one ran after the other" with scenarios {
+  with_tool(() => {
+    write_file("one.csv", bounces(["550 one"]))
+    write_file("two.csv", bounces(["550 two"]))
+    write_file("both.csv", bounces(["550 one", "550 two"]))
+    write_file("seen", "")
+    check_concurrent(
+      "--known seen --remember one.csv",
+      each("--known seen --remember two.csv", "--known seen one.csv"),
+      reads: ["--known seen both.csv"],
+    )
+  })
+}
+
+test "whatever fails, the known templates are the old ones or the new ones" with scenarios {
+  with_tool(() => {
+    _ = new_templates("--known seen --remember", bounces(["550 one"]))
+    write_file("two.csv", bounces(["550 one", "550 two"]))
+    check_all_or_nothing("--known seen --remember two.csv", reads: ["--known seen two.csv"])
   })
 }

@@ -20,6 +20,7 @@ pub fn render(digest: Digest, top: Size) -> Text {
     section("WHOSE PROBLEM", problem_table(digest.problems, top)),
     section("TROUBLE BY PROVIDER", group_table("provider", digest.providers, top)),
     section("TROUBLE BY CUSTOMER", group_table("customer", digest.customers, top)),
+    section("NEW TEMPLATES", new_templates(digest, top)),
     section("CLASSIFIED TEMPLATES", template_list(classified, top)),
     section("UNCLASSIFIED TEMPLATES", template_list(unclassified, top)),
   ].join("\n")
@@ -128,6 +129,14 @@ fn number_table(rows: [List<Text>]) -> Text {
   } else {
     :right
   }))
+}
+
+fn new_templates(digest: Digest, top: Size) -> Text {
+  if not digest.has_history {
+    return "not checked: name a file of known templates with --known\n"
+  }
+
+  template_list(digest.templates.filter(template => template.is_new), top)
 }
 
 fn template_list(templates: [Template], top: Size) -> Text {
