@@ -6,7 +6,7 @@ import ./attempts { BadHeader, LogReader, Row }
 import ./catalog { Template }
 import ./digest { Intake }
 import ./known { Known }
-import ./report
+import ./report { Top }
 import ./rules { Rules }
 import ./scope { Percent }
 
@@ -21,8 +21,6 @@ data Options {
   threshold: Percent = 10,  // the percentage of a customer's pairs at which it's affected
   top: Top = 10,            // how many entries each list shows
 } where not remember or known is not none, "--remember needs --known"
-
-type Top = Size where it >= 1
 
 Options is cli.Cli { logs as "LOG" }
 

@@ -88,6 +88,7 @@ test "a list that's cut short says so" with scenarios {
     expect output.contains("UNCLASSIFIED TEMPLATES\n(no reply)\n")
     expect output.contains("... and 2 more\n") and not output.contains("550 n")
     expect run_command("--top 0 log.csv").exit_code == 2
+    expect run_command("--top {Int.max_value()} log.csv") == run_command("log.csv")
   })
 }
 

@@ -9,8 +9,10 @@ import ./totals { Counts }
 
 const troubled_outcomes: List<Outcome> = [:bounced, :expired, :waiting, :delayed]
 
+pub type Top = Int where it >= 1
+
 // No list has more than `top` entries, and each says what it leaves out.
-pub fn render(digest: Digest, top: Size) -> Text {
+pub fn render(digest: Digest, top: Top) -> Text {
   classified = digest.templates.filter(template => template.verdict is :classified(_))
   unclassified = digest.templates.filter(template => template.verdict is not :classified(_))
   [
@@ -63,7 +65,7 @@ fn cause_table(digest: Digest) -> Text {
   number_table(rows)
 }
 
-fn problem_table(problems: [Problem], top: Size) -> Text {
+fn problem_table(problems: [Problem], top: Top) -> Text {
   if problems.is_empty() { return "" }
   var rows: List<List<Text>> = [
     ["scope", "provider", "cause", "who", "their pairs", "others' pairs"],
@@ -101,7 +103,7 @@ fn tally_text(tally: Tally) -> Text {
 }
 
 // The groups past `top` share a last row, so that each column still adds up to its total.
-fn group_table(title: Str, groups: [Group], top: Size) -> Text {
+fn group_table(title: Str, groups: [Group], top: Top) -> Text {
   var rows: List<List<Text>> = [
     [title, "pairs", "trouble", "rate"] + Cause.all.map(cause => copy cause.label),
   ]
@@ -131,7 +133,7 @@ fn number_table(rows: [List<Text>]) -> Text {
   }))
 }
 
-fn new_templates(digest: Digest, top: Size) -> Text {
+fn new_templates(digest: Digest, top: Top) -> Text {
   if not digest.has_history {
     return "not checked: name a file of known templates with --known\n"
   }
@@ -139,7 +141,7 @@ fn new_templates(digest: Digest, top: Size) -> Text {
   template_list(digest.templates.filter(template => template.is_new), top)
 }
 
-fn template_list(templates: [Template], top: Size) -> Text {
+fn template_list(templates: [Template], top: Top) -> Text {
   var text = ""
   for template in templates.first_items(top) {
     text.add(if template.text.is_empty() { "(no reply)\n" } else { "{template.text}\n" })
@@ -173,7 +175,7 @@ fn verdict_with_evidence(template: Template) -> Text {
   }
 }
 
-fn more_line(count: Int, top: Size) -> Text {
+fn more_line(count: Int, top: Top) -> Text {
   if count > top { "... and {(count - top).with_commas()} more\n" } else { "" }
 }
 
