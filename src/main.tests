@@ -224,3 +224,29 @@ test "whatever fails, the known templates are the old ones or the new ones" with
     check_all_or_nothing("--known seen --remember two.csv", reads: ["--known seen two.csv"])
   })
 }
+
+const example_log: [u8] = embed "../examples/attempts.csv"
+const example_digest: [u8] = embed "../examples/digest.txt"
+
+test "the example log gives the example digest" with scenarios {
+  with_tool(() => {
+    expect run_command("", input: example_log)
+      == CommandResult { stdout: example_digest.utf8_lossy() }
+  })
+}
+
+test "a damaged log is digested or refused, and no recipient is printed" (
+  position: u16,
+  new_byte: u8?,
+) with scenarios {
+  var log = copy bounces(["550-5.1.1 <ann@x.example>\n550 gone", "421 ann@x.example waits"]).bytes
+  index = Int(position) % log.size
+  if new_byte is some(byte) { log[index] = byte } else { log.truncate(index) }
+  with_tool(() => {
+    result = run_command("", input: log)
+    expect result.exit_code <= 2
+    expect (result.exit_code == 1) == result.stdout.contains("INCOMPLETE")
+    expect (result.exit_code == 2) == result.stdout.is_empty()
+    expect not (result.stdout + result.stderr).contains("ann@")
+  })
+}

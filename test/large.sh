@@ -1,0 +1,32 @@
+#!/bin/sh
+# Runs large and awkward logs through the built program, $PROGRAM. It runs in an empty folder.
+set -eu
+here=$(dirname "$0")
+header=time,message_id,recipient,customer,status,reply
+
+# A million pairs. Each cause's total has to be the one that the log was made with.
+python3 "$here/make_log.py" 1000000 2> expected | "$PROGRAM" > out
+grep -q 'for 1,000,000 message and recipient pairs' out
+sed -n '/^TROUBLE BY CAUSE/,/^$/p' out | sed -nE 's/^([a-z ]*[a-z]) +([0-9,]+) .*/\1 \2/p' > found
+diff expected found
+grep -Eq '^provider-wide +microsoft +blocked sender' out
+grep -Eq '^one customer +google +bad address +birch' out
+if grep -Eq '@|(ann|bob|carla|dmitri|eve)[0-9]' out; then echo 'a recipient was printed'; exit 1; fi
+
+# Every reply has a word of its own, which only learning can mask.
+{
+  echo $header
+  seq 200000 | tr 0-9 g-p |
+    sed 's/.*/2027-01-07T09:00:00Z,&,ann@x.example,acme,bounced,550 list x& is on hold/'
+} | "$PROGRAM" --known seen --remember > out
+grep -q '200,000 pairs, 200,000 refusals' out
+[ "$(sed 1d seen)" = '550 list <*> is on hold' ]
+
+# Replies of megabytes, each made of one awkward piece.
+python3 - > long.csv <<END
+print("$header")
+for at, piece in enumerate(["@", "a@", ":", "=", ".", "ann ", "5.1.1;", "550-", "user ", '""@', "\n"]):
+    print(f'2027-01-07T09:00:00Z,m{at},ann@x.example,acme,bounced,"{piece * 1000000}"')
+END
+"$PROGRAM" long.csv > out
+grep -q '^11 attempts' out
