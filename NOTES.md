@@ -6,6 +6,9 @@
   slowdown shows. It's counted as delayed, apart from mail that failed.
 - **May a team's phrase overrule a code?** It may not, since SPEC.md says that conflicting evidence
   leaves a template unclassified. So a provider that misuses a code stays unclassified.
+- **How wary of the sender should it be?** Very: "5.1.1 User unknown, ask postmaster@…" is left
+  unclassified, because that address could be the sender's. The words that hint at the sender are in
+  src/diagnosis.stet, and a rules file can't remove them.
 
 ## Rules that must always hold
 1. Each message and recipient pair has one final outcome, however many retries it took, and is
@@ -15,3 +18,25 @@
 4. Recipient addresses are masked in every printed example.
 5. One customer's trouble is never called a provider-wide problem.
 6. A digest that left out some of the log says so.
+
+## Other rules
+- Recipients, providers and phrases ignore case. Customers and message ids don't.
+- Of a pair's statuses at the same moment, a bounce beats an expiry, which beats a delivery. Of its
+  refusals that rank the same, the later row is blamed.
+- A pair belongs to the customer and provider of the refusal that's blamed, or else of its delivery.
+- A row that's logged twice adds to the counts of attempts and refusals, but to no count of pairs.
+- Three-digit codes are too vague to be evidence, except that 421 means a slowdown if nothing else
+  gives a cause. So are 5.1.0, 5.2.1 and 5.4.1. src/codes.stet has the table.
+- Phrases are matched after addresses are masked and before anything else is, so a rule can name a
+  host, a code such as 5.4.1 or an id such as S3150.
+- Replies with different codes or verdicts never share a template, so two templates may read the
+  same. They're one entry in the known file, so changing a rule makes neither new.
+- At most a third of a template's words, not counting codes, are learned as `<*>`.
+- A template isn't new if any of its wordings is covered by a known one.
+- A template's example is its earliest reply. Every address in it is masked, and so is the
+  recipient's name alone. Domains, IPs and a person's name that isn't in the address are shown.
+- `ann+news@x.example` and `ann@x.example` are different recipients, but a reply to the first may
+  spell it as the second.
+- The first ten bad rows are reported by file and line, without their contents, and the rest are
+  counted. A run that left out bad rows still remembers its templates.
+- Bytes that aren't UTF-8, and control characters, are shown as U+FFFD.
