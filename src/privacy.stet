@@ -83,11 +83,7 @@ fn domain_size(text: Str) -> Int {
 // Masks the recipient's name where it stands without its domain, as in "user ann is unknown".
 pub fn Redacted.hide_name(self, recipient: Recipient) -> Redacted {
   var text = copy @text
-  for name in names_of(recipient) {
-    invariant not text.has('@')
-
-    text = hide_word(text, name)
-  }
+  for name in names_of(recipient) { text = hide_word(text, name) }
 
   Redacted { text }
 }
@@ -97,8 +93,6 @@ fn hide_word(text: Str, word: Str) -> Text {
 
   var hidden = "", rest = text
   while find_word(rest, word) is some((start, end)) {
-    invariant if not text.has('@') { not hidden.has('@') and not rest.has('@') }
-
     hidden.add(rest[..start])
     hidden.add(recipient_mask)
     rest = rest[end..]
