@@ -83,11 +83,20 @@ pub fn Pair.cause(self) -> Cause? {
 // A retry may go to another provider, and the trouble belongs to the one that refused.
 pub fn Pair.route(self) -> Route { @refusal?.route else @ending.route }
 
+spec fn are_settled_alike(one: Pair, other: Pair) -> Bool {
+  one.outcome() == other.outcome()
+    and one.ending.at == other.ending.at
+    and (one.refusal is none) == (other.refusal is none)
+}
+
 // The order of a pair's rows doesn't change its outcome, and nor does a row that's logged twice.
-pub proof fn outcome_ignores_order(pair: Pair, a: Event, b: Event) {
-  claim Pair.new(a).after(b).outcome() == Pair.new(b).after(a).outcome()
-  claim pair.after(a).after(b).outcome() == pair.after(b).after(a).outcome()
-  claim pair.after(a).after(a) == pair.after(a)
+pub proof fn outcome_ignores_order(pair: Pair, other: Pair, a: Event, b: Event) {
+  claim are_settled_alike(Pair.new(a).after(b), Pair.new(b).after(a))
+  claim are_settled_alike(pair.after(a).after(b), pair.after(b).after(a))
+  claim Pair.new(a).after(a) == Pair.new(a) and pair.after(a).after(a) == pair.after(a)
+
+  // No later attempt can bring out a difference.
+  claim if are_settled_alike(pair, other) { are_settled_alike(pair.after(a), other.after(a)) }
 }
 
 pub type PairKey = distinct Text
