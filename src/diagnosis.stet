@@ -8,15 +8,16 @@ import ./privacy { Redacted }
 import ./rules { Rules }
 
 // A reply with one of these may be about the sender, so it's never taken for a bad address. They
-// aren't in the team's rules, so that no edit there can lose them.
+// aren't in the team's rules, so that no edit there can lose them. Many servers can't send an
+// accent, or send it in Latin-1, which reads as U+FFFD.
 const sender_hints: List<Text> = [
   "sender", "senders", "originator", "mail from", "from address", "from header", "envelope from",
-  "return path", "reverse path", "absender", "afzender", "expéditeur", "mittente", "remetente",
-  "remitente", "your ip", "your domain", "your server", "your host", "sending ip",
-  "sending domain", "client host", "helo", "ehlo", "ptr", "rdns", "reverse dns", "spf", "dkim",
-  "dmarc", "unauthenticated", "reputation", "blocked", "banned", "block list", "blocklist",
-  "blocklisted", "black list", "blacklist", "blacklisted", "denylist", "denylisted", "is listed",
-  "rbl", "dnsbl", "spamhaus", "spam", "unsolicited", "relaying", "relay access",
+  "return path", "reverse path", "absender", "afzender", "expéditeur", "expediteur", "exp�diteur",
+  "mittente", "remetente", "remitente", "your ip", "your domain", "your server", "your host",
+  "sending ip", "sending domain", "client host", "helo", "ehlo", "ptr", "rdns", "reverse dns",
+  "spf", "dkim", "dmarc", "unauthenticated", "reputation", "blocked", "banned", "block list",
+  "blocklist", "blocklisted", "black list", "blacklist", "blacklisted", "denylist", "denylisted",
+  "is listed", "rbl", "dnsbl", "spamhaus", "spam", "unsolicited", "relaying", "relay access",
 ]
 
 const sender_phrases = phrases_about_sender()

@@ -68,6 +68,83 @@ test "a refusal of the sender that's dressed as a bad address is left unclassifi
   expect diagnosis_of(reply).verdict == :conflicting
 }
 
+// Each of these has just one hint of the sender, so a hint that's lost fails a case. Don't build
+// them from `sender_hints`.
+const sender_wordings: List<Text> = [
+  "Sender unknown",
+  "Approved senders only",
+  "Originator unknown",
+  "Bad MAIL FROM:",
+  "From address unknown",
+  "Invalid From: header",
+  "Envelope-From unknown",
+  "Return-Path unknown",
+  "Reverse-path unknown",
+  "Absender unbekannt",
+  "Afzender onbekend",
+  "L'EXPÉDITEUR est inconnu",
+  "Expediteur inconnu",
+  "Exp�diteur inconnu",
+  "Mittente sconosciuto",
+  "Remetente inválido",
+  "Remitente desconocido",
+  "Not from your IP",
+  "Your domain is unknown",
+  "Your server is unknown",
+  "Your host is unknown",
+  "Bad sending IP",
+  "Bad sending domain",
+  "Client host unknown",
+  "Bad HELO",
+  "Bad EHLO",
+  "No PTR record",
+  "No rDNS",
+  "No reverse DNS",
+  "SPF failed",
+  "DKIM failed",
+  "DMARC failed",
+  "Unauthenticated mail",
+  "Bad reputation",
+  "You're blocked",
+  "You're banned",
+  "On our block list",
+  "On our blocklist",
+  "Blocklisted",
+  "On our black-list",
+  "On our blacklist",
+  "Blacklisted",
+  "On our denylist",
+  "Denylisted",
+  "192.0.2.1 is listed",
+  "In an RBL",
+  "In a DNSBL",
+  "See spamhaus.org",
+  "Looks like spam",
+  "Unsolicited mail",
+  "Relaying denied",
+  "Relay access denied",
+]
+
+const no_rules = Rules.parse("")
+
+test "each way to speak of the sender rules out a bad address, with no help from the rules" {
+  wording = each(sender_wordings)
+  found = diagnosis_of("550 5.1.1 {wording}", rules: no_rules)
+  expect found.verdict == :conflicting
+  expect found.clues.map(clue => clue.sign) == [:cause(:bad_address), :about_sender]
+}
+
+test "every hint of the sender has a wording above" {
+  found = sender_wordings.flat_map(wording => diagnosis_of(wording, rules: no_rules).clues)
+  expect found.map(clue => copy clue.source) == sender_hints.map(hint => "\"{hint}\"")
+}
+
+test "every code for a policy or for the sender's address rules out a bad address" {
+  code = "{each(4, 5)}.{each("1.7", "1.8", "7.0", "7.1", "7.13", "7.28", "7.708")}"
+  reply = each("550 {code} User unknown", "550-User unknown\n550-{code}", "No such user (#{code}).")
+  expect diagnosis_of(reply).verdict == :conflicting
+}
+
 test "no rule of the team's can make a refusal of the sender a bad address" {
   rules = Rules.parse("bad_address: rejected")
   reply =
