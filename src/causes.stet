@@ -16,6 +16,8 @@ pub type Sign = cause(KnownCause) | about_sender
 // `source` is the code or the phrase that was found.
 pub data Clue { sign: Sign, source: Text }
 
+pub spec fn has_sign(clues: [Clue], sign: Sign) -> Bool { clues.any(clue => clue.sign == sign) }
+
 pub type Verdict = classified(KnownCause) | no_evidence | conflicting
 
 pub fn Verdict.cause(self) -> Cause {

@@ -1,9 +1,9 @@
 // Turns a server's raw reply into a printable example and a verdict on its cause.
 import printf
 import ./attempts { Recipient }
-import ./causes { Clue, Verdict }
-import ./codes
-import ./phrases { Phrases }
+import ./causes { Clue, KnownCause, Sign, Verdict, has_sign }
+import ./codes { StatusCode }
+import ./phrases { Phrases, mentions, plain_words }
 import ./privacy { Redacted }
 import ./rules { Rules }
 
@@ -20,15 +20,21 @@ const sender_hints: List<Text> = [
   "is listed", "rbl", "dnsbl", "spamhaus", "spam", "unsolicited", "relaying", "relay access",
 ]
 
+// The type carries the claim, since a proof can't see how a constant was made.
+type SenderPhrases { phrases: Phrases }
+  claim every hint in sender_hints { @phrases.has(hint, :about_sender) }
+
 const sender_phrases = phrases_about_sender()
 
-fn phrases_about_sender() -> Phrases {
+fn phrases_about_sender() -> SenderPhrases {
   var found = Phrases.new()
-  for hint in sender_hints {
+  for at, hint in sender_hints {
+    invariant every done in sender_hints[..at] { found.has(done, :about_sender) }
+
     if not found.add(hint, :about_sender) { panic("each hint has a word") }
   }
 
-  found
+  SenderPhrases { phrases: found }
 }
 
 pub type Diagnosis {
@@ -42,9 +48,45 @@ pub type Diagnosis {
     every clue in @clues { not clue.sign.contradicts(cause) }
   }
 
+// The reply on one line, with its addresses masked.
+fn redact(reply: Str, recipient: Recipient) -> Redacted {
+  privacy.hide_addresses(printf.replace_control_chars(codes.unwrap_lines(reply)), recipient)
+}
+
+spec fn has_code(words: [Str], sign: Sign) -> Bool {
+  any word in words { StatusCode.parse(word) is some(code) and code.sign() == sign }
+}
+
+// Whether a status code or one of the team's phrases gives this sign, anywhere in the words.
+spec fn gives(words: [Str], rules: Rules, sign: Sign) -> Bool {
+  has_code(words, sign)
+    or any phrase: Text { rules.phrases.has(phrase, sign) and mentions(words, phrase) }
+}
+
+spec fn hints_at_sender(words: [Str]) -> Bool {
+  any hint in sender_hints { mentions(words, hint) }
+}
+
 pub fn diagnose(reply: Str, recipient: Recipient, rules: Rules) -> Diagnosis {
-  line = printf.replace_control_chars(codes.unwrap_lines(reply))
-  redacted = privacy.hide_addresses(line, recipient)
+  spec text = redact(reply, recipient).text
+  spec words = plain_words(text).words().list()
+
+  // A reply with any sign of the sender is never a bad address.
+  claim if hints_at_sender(words)
+      or text.contains(privacy.address_mask)
+      or gives(words, rules, :about_sender)
+      or gives(words, rules, :cause(:blocked_sender)) {
+    result.verdict.cause() != :bad_address
+  }
+
+  // Evidence for a cause is never passed over, so evidence for two leaves a reply unclassified.
+  claim every cause: KnownCause {
+    if gives(words, rules, :cause(cause)) {
+      result.verdict == :classified(cause) or result.verdict == :conflicting
+    }
+  }
+
+  redacted = redact(reply, recipient)
 
   // Addresses are masked first, so that spam@x.example isn't evidence. The bare name is masked
   // last, or a recipient called "sender" would erase the evidence in "sender unknown".
@@ -55,15 +97,29 @@ pub fn diagnose(reply: Str, recipient: Recipient, rules: Rules) -> Diagnosis {
 }
 
 fn find_clues(text: Str, rules: Rules) -> List<Clue> {
-  plain = phrases.plain_words(text)
-  words = plain.words().list()
-  var clues = List<Clue>()
-  for word in words {
-    if codes.status_clue(word) is some(clue) { clues.push_unique(clue) }
+  spec all_words = plain_words(text).words().list()
+  claim every sign: Sign {
+    if gives(all_words, rules, sign) { has_sign(result, sign) }
   }
 
+  claim if hints_at_sender(all_words) or text.contains(privacy.address_mask) {
+    has_sign(result, :about_sender)
+  }
+
+  plain = plain_words(text)
+  words = plain.words().list()
+  var clues = status_clues(words)
   rules.phrases.find(words, edit clues)
-  sender_phrases.find(words, edit clues)
+  prove every sign: Sign {
+    if gives(words, rules, sign) { has_sign(clues, sign) }
+  }
+
+  sender_phrases.phrases.find(words, edit clues)
+  prove every sign: Sign {
+    if gives(words, rules, sign) { has_sign(clues, sign) }
+  }
+
+  prove if hints_at_sender(words) { has_sign(clues, :about_sender) }
 
   // An address that isn't the recipient's may be the sender's.
   if text.contains(privacy.address_mask) {
@@ -73,6 +129,19 @@ fn find_clues(text: Str, rules: Rules) -> List<Clue> {
   // Servers use 421 for blocks too, so it only counts when nothing else gives a cause.
   if codes.reply_code(text) == "421" and not clues.any(clue => clue.sign is :cause(_)) {
     clues.push(Clue { sign: :cause(:slowdown), source: "421" })
+  }
+
+  clues
+}
+
+fn status_clues(words: [Str]) -> List<Clue> {
+  claim every sign: Sign { has_sign(result, sign) == has_code(words, sign) }
+
+  var clues = List<Clue>()
+  for at, word in words {
+    invariant every sign: Sign { has_sign(clues, sign) == has_code(words[..at], sign) }
+
+    if codes.status_clue(word) is some(clue) { clues.push_unique(clue) }
   }
 
   clues

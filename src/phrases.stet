@@ -1,6 +1,6 @@
 // Finds phrases in a reply, by whole words, whatever their case and punctuation.
 import unicode
-import ./causes { Clue, Sign }
+import ./causes { Clue, Sign, has_sign }
 
 // Returns the text's words in lower case, with a space between them. A dot between digits stays, so
 // 5.1.1 is one word, and isn't found in 10.5.1.1.
@@ -37,16 +37,41 @@ fn is_between_digits(text: Str, at: Int) -> Bool {
 // Chinese and Japanese put no spaces between words, so each of their characters counts as one.
 pub fn is_unspaced(char: Char) -> Bool { char >= '\u{2e80}' }
 
+// Whether `words` has all of `phrase`, in order, starting at `at`.
+spec fn is_run_at(words: [[u8]], phrase: [[u8]], at: Int) -> Bool {
+  0 <= at <= words.size - phrase.size and every k in 0..phrase.size { words[at + k] == phrase[k] }
+}
+
+pub spec fn mentions(words: [[u8]], phrase: Str) -> Bool {
+  any at in 0..words.size { is_run_at(words, plain_words(phrase).word_list(), at) }
+}
+
 type Phrase { words: List<Text>, clue: Clue }
 
 pub type Phrases { by_first_word: Map<Text, List<Phrase>> = Map() }
 
 pub fn Phrases.new() -> Phrases { Phrases {} }
 
+// Whether this phrase was added with this sign, in any spelling.
+pub spec fn Phrases.has(self, text: Str, sign: Sign) -> Bool {
+  words = plain_words(text).word_list()
+  words.size > 0
+    and @by_first_word.get(words[0]) is some(phrases)
+    and any phrase in phrases { phrase.words == words and phrase.clue.sign == sign }
+}
+
 // Returns false if the phrase has no words.
 pub fn Phrases.add(edit self, phrase: Str, sign: Sign) -> Bool {
+  claim if result { @has(phrase, sign) }
+  claim every earlier: Text {
+    every its_sign: Sign {
+      if (old self).has(earlier, its_sign) { @has(earlier, its_sign) }
+    }
+  }
+
   plain = plain_words(phrase)
   words: List<Text> = plain.words().map(word => copy word)
+  prove words == plain.word_list()
   first = words.first() else return false
   clue = Clue { sign, source: "\"{phrase}\"" }
   @by_first_word.get_or_insert(first, []).push(Phrase { words, clue })
@@ -55,14 +80,45 @@ pub fn Phrases.add(edit self, phrase: Str, sign: Sign) -> Bool {
 
 // Adds a clue for each phrase that's among `words`, which come from `plain_words`.
 pub fn Phrases.find(self, words: [Str], edit clues: List<Clue>) {
+  // No phrase is missed, and no earlier clue is lost.
+  claim every phrase: Text {
+    every sign: Sign {
+      if @has(phrase, sign) and mentions(words, phrase) { has_sign(clues, sign) }
+    }
+  }
+
+  claim (old clues).is_prefix_of(clues)
+
   for at, word in words {
-    for phrase in @by_first_word.get(word) else continue {
+    invariant (old clues).is_prefix_of(clues)
+    invariant @has_found_before(at, words, clues)
+
+    for index, phrase in @by_first_word.get(word) else continue {
+      invariant (old clues).is_prefix_of(clues)
+      invariant @has_found_before(at, words, clues)
+      invariant @by_first_word.get(word) is some(phrases)
+        and has_found(phrases[..index], words, at, clues)
+
       if starts_with_words(words[at..], phrase.words) { clues.push_unique(phrase.clue) }
     }
   }
 }
 
+spec fn has_found(phrases: [Phrase], words: [[u8]], at: Int, clues: [Clue]) -> Bool {
+  every phrase in phrases {
+    if is_run_at(words, phrase.words, at) { clues.has(phrase.clue) }
+  }
+}
+
+spec fn Phrases.has_found_before(self, end: Int, words: [[u8]], clues: [Clue]) -> Bool {
+  every at in 0..min(end, words.size) {
+    if @by_first_word.get(words[at]) is some(phrases) { has_found(phrases, words, at, clues) }
+  }
+}
+
 fn starts_with_words(words: [Str], start: [Text]) -> Bool {
+  claim result == is_run_at(words, start, 0)
+
   if words.size < start.size { return false }
   for at, word in start {
     if words[at] != word { return false }
