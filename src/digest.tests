@@ -1,5 +1,5 @@
 // Compares the digest with a slow model, which is written from README.md and shares no code with
-// it.
+// it, except for `scope.findings`, which has a model of its own.
 import ./attempts { Recipient, Status }
 import ./ledger { Outcome }
 
@@ -124,4 +124,85 @@ test "every total matches the model" (lines: List<Line>) {
     templates = digest.templates.filter(it => it.verdict.cause() == cause)
     expect templates.sum(it => it.pairs) == finals.count(it => it.cause == cause)
   }
+}
+
+type Few = Int where 0 <= it <= 30
+type Client = acme | birch | cobalt
+
+// A customer's messages to one domain, of which some are refused twice and the rest delivered.
+data Campaign { customer: Client, domain: Domain, reply: Reply, refused: Few, delivered: Few }
+type Campaigns = List<Campaign> where it.size <= 8
+
+fn digest_of_campaigns(campaigns: [Campaign], threshold: Percent) -> Digest {
+  var intake = Intake.new(default_rules)
+  for number, campaign in campaigns {
+    for at in 0..campaign.refused + campaign.delivered {
+      statuses: List<Status> = if at < campaign.refused {
+        [:deferred, :bounced]
+      } else {
+        [:delivered]
+      }
+
+      for status in statuses {
+        intake.add(Attempt {
+          at: Moment.epoch(),
+          message_id: "m{number}",
+          recipient: Recipient { name: "r{at}", domain: campaign.domain.text },
+          customer: campaign.customer.name,
+          provider: "",
+          status,
+          reply: campaign.reply.text,
+        })
+      }
+    }
+  }
+
+  intake.digest(threshold, known: none)
+}
+
+// Leaves out a customer's position, which depends on the log's order.
+fn describe(problem: Problem) -> Text {
+  Finding { scope, tally, others } = problem.finding
+  kind = match scope {
+    :one_customer(_) => "own"
+    :unclear(_) => "unclear"
+    else => "{scope}"
+  }
+
+  "{problem.provider} {problem.cause} {kind} {problem.customer else "-"} {tally} {others.map(it => "{it}") else "-"}"
+}
+
+test "each cause at each provider is judged on its own customers' pairs" (
+  campaigns: Campaigns,
+  threshold: Percent,
+) {
+  var expected = List<Text>()
+  for provider, here in campaigns.group_by(it => copy it.domain.provider) {
+    senders = Client.all.filter(
+      client => here.any(it => it.customer == client and it.refused + it.delivered > 0)
+    )
+    for cause in Cause.all {
+      tallies = senders.map(client => {
+        own = here.filter(it => it.customer == client)
+        Tally {
+          pairs: own.sum(it => it.refused + it.delivered),
+          troubled: own.sum(it => if it.reply.cause == cause { it.refused } else { 0 }),
+        }
+      })
+
+      for finding in scope.findings(tallies, threshold) {
+        customer: Text? = if finding.scope is :one_customer(at) | :unclear(at) {
+          senders[at].name
+        } else {
+          none
+        }
+
+        expected.push(describe(Problem { provider, cause, customer, finding }))
+      }
+    }
+  }
+
+  problems = digest_of_campaigns(campaigns, threshold).problems
+  expect problems.map(problem => describe(problem)).sorted() == expected.sorted()
+  expect problems.is_sorted_by(problem => -problem.finding.tally.troubled)
 }

@@ -137,6 +137,21 @@ test "one customer's trouble is told from a provider-wide problem" with scenario
   })
 }
 
+test "small customers are judged together" with scenarios {
+  with_tool(() => {
+    var log = header + campaign("acme", "x.example", 0)
+    for customer in ["birch", "cobalt", "dune"] {
+      log.add(campaign(customer, "x.example", 2, "421 no"))
+    }
+
+    expect run_command("", input: log).stdout.contains("""
+      scope    provider   cause     who                their pairs      others' pairs
+      unclear  x.example  slowdown  3 small customers  6 of 60 (10.0%)  -
+
+      """)
+  })
+}
+
 // The texts of the new templates that a run prints.
 fn new_templates(arguments: Str, log: Str) -> List<Text> {
   result = run_command(arguments, input: log)

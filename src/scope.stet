@@ -32,15 +32,23 @@ pub fn sum(tallies: [Tally]) -> Tally {
 
 // The customers with too few pairs to judge alone, taken together.
 fn pool(customers: [Tally], threshold: Percent) -> Tally {
+  claim is_total_of(result, small_ones(customers, threshold))
+
   sum(customers.filter(it => it.standing(threshold) == :too_few))
 }
 
 // Each customer has one vote, whatever its size, so a large one can't speak for the provider. The
 // pool of small ones has one vote too.
 fn is_provider_wide(customers: [Tally], threshold: Percent) -> Bool {
+  claim result == is_shared(customers, threshold)
+
   pooled = pool(customers, threshold).standing(threshold)
   affected = customers.count(it => it.standing(threshold) == :affected)
   clear = customers.count(it => it.standing(threshold) == :clear)
+  prove (pooled == :affected) == (pool_vote(customers, threshold) == 1)
+  prove (pooled == :clear) == (pool_vote(customers, threshold) == -1)
+  prove affected == customers.count(it => is_affected(it, threshold))
+  prove clear == customers.count(it => is_clear(it, threshold))
 
   customers.count(it => it.reaches(threshold)) >= 2
     and (affected >= 2 or pooled == :affected)
@@ -69,6 +77,24 @@ pub fn findings(customers: [Tally], threshold: Percent) -> List<Finding> {
     result.size == 1 and result[0].scope is :provider_wide(_)
   }
 
+  // No customer is blamed unless some other customer at that provider is unaffected.
+  claim if result.any(finding => finding.scope is :one_customer(_)) {
+    customers.any(it => it.troubled < 5 or it.troubled * 100 < it.pairs * threshold)
+  }
+
+  // Each finding has the scope and the figures that README.md's rule gives.
+  claim every finding in result { finding.is_right(customers, threshold) }
+
+  // No finding is left out or repeated.
+  claim if is_shared(customers, threshold) {
+    result.size == 1
+  } else {
+    result.count(it => it.scope is :small_customers(_)) == Int(pool_vote(customers, threshold) == 1)
+      and every at, tally in customers {
+        result.count(it => it.names(at)) == Int(is_affected(tally, threshold))
+      }
+  }
+
   if is_provider_wide(customers, threshold) {
     over_threshold = customers.count(it => it.reaches(threshold))
     return [Finding { scope: :provider_wide(over_threshold), tally: sum(customers) }]
@@ -77,6 +103,12 @@ pub fn findings(customers: [Tally], threshold: Percent) -> List<Finding> {
   var found = List<Finding>()
   others = sum(customers.filter(it => it.standing(threshold) != :affected))
   for at, tally in customers {
+    invariant every finding in found { finding.is_right(customers, threshold) }
+    invariant found.count(it => it.scope is :small_customers(_)) == 0
+    invariant every other, its_tally in customers {
+      found.count(it => it.names(other)) == Int(other < at and is_affected(its_tally, threshold))
+    }
+
     if tally.standing(threshold) != :affected { continue }
     scope: Scope = if stands_out(tally, others) { :one_customer(at) } else { :unclear(at) }
     found.push(Finding { scope, tally, others })
@@ -94,4 +126,72 @@ pub fn findings(customers: [Tally], threshold: Percent) -> List<Finding> {
 fn stands_out(tally: Tally, others: Tally) -> Bool {
   others.pairs >= min_pairs_to_be_clear
     and tally.troubled * others.pairs >= own_trouble_factor * others.troubled * tally.pairs
+}
+
+// The claims' terms, from README.md. They share no code or constant with what they judge.
+spec fn is_over(tally: Tally, threshold: Percent) -> Bool {
+  tally.troubled > 0 and tally.troubled * 100 >= tally.pairs * threshold
+}
+
+spec fn is_affected(tally: Tally, threshold: Percent) -> Bool {
+  is_over(tally, threshold) and tally.troubled >= 5
+}
+
+spec fn is_clear(tally: Tally, threshold: Percent) -> Bool {
+  not is_over(tally, threshold) and tally.pairs >= 20
+}
+
+spec fn is_total_of(total: Tally, tallies: [Tally]) -> Bool {
+  total.pairs == tallies.sum(it => it.pairs) and total.troubled == tallies.sum(it => it.troubled)
+}
+
+spec fn small_ones(customers: [Tally], threshold: Percent) -> [Tally] {
+  customers.filter(it => not is_affected(it, threshold) and not is_clear(it, threshold))
+}
+
+// This is 1 if the pool is affected, -1 if it's clear, and otherwise 0.
+spec fn pool_vote(customers: [Tally], threshold: Percent) -> Int {
+  pairs = small_ones(customers, threshold).sum(it => it.pairs)
+  troubled = small_ones(customers, threshold).sum(it => it.troubled)
+  if troubled > 0 and troubled * 100 >= pairs * threshold {
+    Int(troubled >= 5)
+  } else {
+    -Int(pairs >= 20)
+  }
+}
+
+spec fn is_shared(customers: [Tally], threshold: Percent) -> Bool {
+  affected = customers.count(it => is_affected(it, threshold))
+  clear = customers.count(it => is_clear(it, threshold))
+  customers.count(it => is_over(it, threshold)) >= 2
+    and (affected >= 2 or pool_vote(customers, threshold) == 1)
+    and affected - clear + pool_vote(customers, threshold) > 0
+}
+
+spec fn is_alone(tally: Tally, customers: [Tally], threshold: Percent) -> Bool {
+  unaffected = customers.filter(it => not is_affected(it, threshold))
+  pairs = unaffected.sum(it => it.pairs)
+  pairs >= 20 and tally.troubled * pairs >= 3 * unaffected.sum(it => it.troubled) * tally.pairs
+}
+
+spec fn Finding.is_right(self, customers: [Tally], threshold: Percent) -> Bool {
+  match @scope {
+    :provider_wide(count) => is_shared(customers, threshold)
+      and count == customers.count(it => is_over(it, threshold))
+      and is_total_of(@tally, customers)
+    :one_customer(at) | :unclear(at) => not is_shared(customers, threshold)
+      and customers.get(at) == @tally
+      and is_affected(@tally, threshold)
+      and (@scope is :one_customer(_)) == is_alone(@tally, customers, threshold)
+      and @others is some(others)
+      and is_total_of(others, customers.filter(it => not is_affected(it, threshold)))
+    :small_customers(count) => not is_shared(customers, threshold)
+      and pool_vote(customers, threshold) == 1
+      and count == small_ones(customers, threshold).size
+      and is_total_of(@tally, small_ones(customers, threshold))
+  }
+}
+
+spec fn Finding.names(self, customer: Int) -> Bool {
+  @scope is :one_customer(at) | :unclear(at) and at == customer
 }
