@@ -8,8 +8,9 @@ import unicode
 // Of two attempts at the same moment, the one whose status is later in this list stands.
 pub type Status = deferred | delivered | expired | bounced
 
-// An address in lower case, so that two spellings of it are equal.
-pub data Recipient { name: Text, domain: Text } where not name.is_empty()
+// An address in lower case, so that two spellings of it are equal. Only a name may hold an @, so
+// two recipients never read the same.
+pub data Recipient { name: Text, domain: Text } where not name.is_empty() and not domain.has('@')
 
 pub data Attempt {
   at: Moment,

@@ -4,7 +4,7 @@ import ./catalog { Catalog, ShapeId, Template }
 import ./causes { Cause }
 import ./diagnosis
 import ./known { Known }
-import ./ledger { CustomerId, Event, Ledger, ProviderId, Route }
+import ./ledger { CustomerId, Event, Ledger, PairKey, ProviderId, Route }
 import ./rules { Rules }
 import ./scope { Finding, Percent, Tally }
 import ./totals { Counts }
@@ -54,6 +54,18 @@ pub fn Intake.new(take rules: Rules) -> Intake { Intake { rules } }
 pub fn Intake.add_bad_row(edit self) { @bad_rows += 1 }
 
 pub fn Intake.add(edit self, attempt: Attempt) {
+  spec key = ledger.pair_key(attempt.message_id, attempt.recipient)
+
+  // The attempt goes to its own pair, with its time, its status and its reply's verdict.
+  claim any event: Event {
+    stands_for(event, attempt, @rules)
+      and @ledger.pairs.get(key) == (old @ledger).pair_after(key, event)
+  }
+
+  claim every other: PairKey {
+    other == key or @ledger.pairs.get(other) == (old @ledger).pairs.get(other)
+  }
+
   at = attempt.at
   @attempts += 1
   @period = Period { first: min(@period?.first else at, at), last: max(@period?.last else at, at) }
@@ -71,7 +83,15 @@ pub fn Intake.add(edit self, attempt: Attempt) {
     event.verdict = found.verdict
   }
 
+  prove stands_for(event, attempt, @rules)
   @ledger.record(ledger.pair_key(attempt.message_id, attempt.recipient), event)
+}
+
+spec fn stands_for(event: Event, attempt: Attempt, rules: Rules) -> Bool {
+  event.at == attempt.at
+    and event.status == attempt.status
+    and (attempt.status == :delivered
+      or event.verdict == diagnosis.diagnose(attempt.reply, attempt.recipient, rules).verdict)
 }
 
 pub fn Intake.digest(self, threshold: Percent, known: Known?) -> Digest {
