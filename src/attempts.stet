@@ -113,8 +113,14 @@ pub fn LogReader.new() -> LogReader {
 }
 
 pub fn LogReader.add_line(edit self, line: [u8], handle: fn(Row)) {
-  // Servers reply in any encoding, and a stray byte is no reason to lose the attempt.
-  step = if line.utf8() is none { @rows.add_line(line.utf8_lossy()) } else { @rows.add_line(line) }
+  // Servers reply in any encoding, and a stray byte is no reason to lose the attempt. Each such
+  // byte becomes a character of its own, since making them all U+FFFD would merge different pairs.
+  step = if line.utf8() is none {
+    @rows.add_line(system.decode_file_name(line))
+  } else {
+    @rows.add_line(line)
+  }
+
   @handle_steps(step, handle)
 }
 

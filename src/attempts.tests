@@ -25,7 +25,7 @@ test "columns are found by name, and others are ignored" {
 test "a reply may span lines, and needn't be UTF-8" {
   start = header + "2027-01-07T09:00:00Z,m1,ann@x.example,acme,bounced,"
   expect rows_of(start + "\"550-a, b\n550 c\"") == ["m1 ann  bounced 550-a, b\n550 c"]
-  expect rows_of(concat([start, [u8(0xe9)]])) == ["m1 ann  bounced \u{fffd}"]
+  expect rows_of(concat([start, [u8(0xe9)]])) == ["m1 ann  bounced \u{10fee9}"]
 }
 
 table Damage | cell: Str    | damaged: Str | reason: Str {

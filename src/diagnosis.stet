@@ -53,6 +53,14 @@ fn redact(reply: Str, recipient: Recipient) -> Redacted {
   privacy.hide_addresses(printf.replace_control_chars(codes.unwrap_lines(reply)), recipient)
 }
 
+// The recipient as `redact` would spell it in a reply.
+fn printable(recipient: Recipient) -> Recipient {
+  Recipient {
+    name: printf.replace_control_chars(recipient.name),
+    domain: printf.replace_control_chars(recipient.domain),
+  }
+}
+
 spec fn has_code(words: [Str], sign: Sign) -> Bool {
   any word in words { StatusCode.parse(word) is some(code) and code.sign() == sign }
 }
@@ -68,7 +76,7 @@ spec fn hints_at_sender(words: [Str]) -> Bool {
 }
 
 pub fn diagnose(reply: Str, recipient: Recipient, rules: Rules) -> Diagnosis {
-  spec text = redact(reply, recipient).text
+  spec text = redact(reply, printable(recipient)).text
   spec words = plain_words(text).words().list()
 
   // A reply with any sign of the sender is never a bad address.
@@ -86,12 +94,13 @@ pub fn diagnose(reply: Str, recipient: Recipient, rules: Rules) -> Diagnosis {
     }
   }
 
-  redacted = redact(reply, recipient)
+  spelled = printable(recipient)
+  redacted = redact(reply, spelled)
 
   // Addresses are masked first, so that spam@x.example isn't evidence. The bare name is masked
   // last, or a recipient called "sender" would erase the evidence in "sender unknown".
   clues = find_clues(redacted.text, rules)
-  example = redacted.hide_name(recipient)
+  example = redacted.hide_name(spelled)
   with_name = if example.text == redacted.text { none } else { some(redacted) }
   Diagnosis { example, with_name, clues, verdict: causes.judge(clues) }
 }

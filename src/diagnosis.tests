@@ -174,6 +174,11 @@ test "an example is one line that's safe for a terminal" {
     == "550 <recipient> \u{fffd}[2J <recipient>"
 }
 
+test "a recipient with a control character is still masked" {
+  expect diagnosis_of("550 zq\u{1}vk unknown", "zq\u{1}vk@x.example").example.text
+    == "550 <recipient> unknown"
+}
+
 test "whatever else a reply says, a word about the sender rules out a bad address" (
   before: Text,
   after: Text,

@@ -57,6 +57,20 @@ test "a pair's retries count once, even across logs" with scenarios {
   })
 }
 
+test "pairs that differ only in bytes that aren't UTF-8 stay apart" with scenarios {
+  with_tool(() => {
+    log = header
+      + "2027-01-07T09:00:00Z,m^,zq^vk@x^.example,caf^,bounced,550 5.1.1 zq^vk (zq^vk@x^.example) d^j^\n"
+      + "2027-01-07T10:00:00Z,m^,zq~vk@x^.example,caf^,delivered,250 ok\n"
+      + "2027-01-07T10:00:00Z,m~,zq^vk@x^.example,caf^,delivered,250 ok\n"
+    latin1 = log.bytes.replace("^", [0xe9]).replace("~", [0xe8])
+    output = run_command("", input: latin1).stdout
+    expect output.contains("3 attempts for 3 message and recipient pairs\n")
+    expect output.contains("550 5.1.1 <recipient> (<recipient>) d�j�\n    bad address")
+    expect output.contains("\ncaf� ") and output.contains("\nx�.example ")
+  })
+}
+
 // A log in which each reply bounces a message of its own to ann@x.example.
 fn bounces(replies: [Str]) -> Text {
   var log = copy header
