@@ -31,10 +31,22 @@ pub data BadHeader { reason: Text }
 pub type Row = attempt(Attempt) | bad(BadRow)
 
 pub fn Recipient.parse(text: Str) -> Recipient? {
-  address = unicode.lower_simple(text.trim().trim_prefix("<").trim_suffix(">"))
+  address = unicode.lower_simple(without_brackets(text.trim()))
   (name, some(domain)) = address.cut_last('@') else return none
   if name.is_empty() or domain.is_empty() { return none }
   Recipient { name, domain }
+}
+
+// A log may write `<ann@x.example>`, or `Ann Lee <ann@x.example>`. A quoted name may hold a
+// bracket.
+fn without_brackets(text: Str) -> Str {
+  if text.strip_suffix(">") is some(rest)
+      and rest.cut_last('<').1 is some(inside)
+      and not inside.has('"') {
+    return inside
+  }
+
+  text.trim_prefix("<").trim_suffix(">")
 }
 
 fn parse_status(text: Str) -> Status? {

@@ -58,6 +58,7 @@ test "a refusal of the sender that's dressed as a bad address is left unclassifi
   reply = each(
     "550 5.1.0 <news@acme.example>: Sender address rejected: User unknown in virtual mailbox table",
     "550 5.1.1 <news@acme.example> does not exist",
+    "550 5.1.1 news&#x40;acme.example does not exist",
     "550 5.1.1 User unknown (in reply to MAIL FROM command)",
     "550-Verification failed\n550-No such user here\n550 Sender verify failed",
     "550 5.7.1 No such user",

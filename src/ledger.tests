@@ -67,6 +67,8 @@ fn key_of(message_id: Str, address: Str) -> PairKey {
 }
 
 expect key_of("m1", "<Ann@X.example>") == key_of("m1", "ann@x.example")
+expect key_of("m1", "Ann Lee <ann@x.example>") == key_of("m1", "ann@x.example")
+expect key_of("m1", `<"a<b"@x.example>`) != key_of("m1", `<"c<b"@x.example>`)
 expect key_of("m1", "ann@x.example") != key_of("m1", "bob@x.example")
 expect key_of("m1", "ann@x.example") != key_of("m1a", "nn@x.example")
 expect key_of("1", "1a@x.example") != key_of("11", "a@x.example")

@@ -11,7 +11,17 @@ pub type Redacted { pub readonly text: Text }
   claim not @text.has('@')
 
 // Other ways that servers write an @.
-const at_signs: List<Text> = ["%40", "&#64;", "\u{ff20}"]
+const at_signs: List<Text> = [
+  "%40",
+  "%2540",
+  "&#64;",
+  "&#064;",
+  "&#x40;",
+  "&commat;",
+  `\u0040`,
+  "＠",
+  "﹫",
+]
 
 const name_ends = ascii_set(" \t\r\n<>()[],;:")
 
@@ -105,7 +115,7 @@ fn hide_word(text: Str, word: Str) -> Text {
 fn find_word(text: Str, word: Str) -> (Int, Int)? {
   var previous = ' '
   for (start, char) in unicode.char_indices(text) {
-    is_boundary = not joins_words(previous)
+    is_boundary = not joins_words(previous) or follows_escape(text, start)
     previous = char
     if not is_boundary { continue }
     end = start + (size_of_prefix(text[start..], word) else continue)
@@ -120,10 +130,22 @@ fn find_word(text: Str, word: Str) -> (Int, Int)? {
   none
 }
 
+// A link or a quoted reply may write <ann> as %3Cann%3E, and the C is no part of a word.
+fn follows_escape(text: [u8], at: Int) -> Bool {
+  at >= 3
+    and (text[at - 3] is '%' | '=' or (text[at - 3] == '0' and text[..at - 2].ends_with(`\u00`)))
+    and text[at - 2..at].parse_digits(16) is not none
+}
+
 // A server may echo ann+news as it is, or as ann. A quoted name may lose its quotes.
 fn names_of(recipient: Recipient) -> List<Str> {
-  base = recipient.name.trim_chars("\"").cut('+').0
-  if base.is_empty() or base == recipient.name { [recipient.name] } else { [recipient.name, base] }
+  unquoted = recipient.name.trim_chars("\"")
+  var names: List<Str> = [recipient.name]
+  for name in [unquoted, unquoted.cut('+').0] {
+    if not name.is_empty() { names.push_unique(name) }
+  }
+
+  names
 }
 
 // These two ignore case, which can change how many bytes a letter takes.

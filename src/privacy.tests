@@ -21,6 +21,17 @@ test "other addresses are masked too, since one may be an alias of the recipient
   expect hide("@@ a@b@c") == "<address><address> <address><address>"
 }
 
+test "each way to write an @ makes an address" {
+  at = each("@", "%40", "%2540", "&#64;", "&#064;", "&#x40;", "&commat;", `\u0040`, "＠", "﹫")
+  expect hide("to ann{at}x.example from news{at}y.example") == "to <recipient> from <address>"
+}
+
+test "the recipient's name is masked straight after an escaped character" {
+  escape = each("%3C", "%3d", "=3D", `\u003c`)
+  expect hide("u{escape}ann;") == "u{escape}<recipient>;"
+  expect hide("3Cann %3Xann %C3Cann") == "3Cann %3Xann %C3Cann"
+}
+
 test "the recipient's name is masked where it stands alone" {
   expect hide("User ANN unknown in /var/mail/ann")
     == "User <recipient> unknown in /var/mail/<recipient>"
@@ -28,6 +39,8 @@ test "the recipient's name is masked where it stands alone" {
   expect hide("zq.vka(Zq.Vk)", "zq.vk@x.example") == "zq.vka(<recipient>)"
   expect hide("用户ann不存在") == "用户<recipient>不存在"
   expect hide("ann+news or ann", "ann+news@x.example") == "<recipient> or <recipient>"
+  expect hide("no ann+news", `"ann+news"@x.example`) == "no <recipient>"
+  expect hide("no ann", "Ann Lee <ann@x.example>") == "no <recipient>"
   expect hide("a@y.example address", "address@x.example") == "<address> <recipient>"
   expect hide("recipient@x.example", "recipient@x.example") == "<recipient>"
 }
