@@ -46,6 +46,11 @@ pub fn judge(clues: [Clue]) -> Verdict {
     }
   }
 
+  // No clue to a cause is passed over.
+  claim every cause: KnownCause {
+    if has_sign(clues, :cause(cause)) { result == :classified(cause) or result == :conflicting }
+  }
+
   // It gets a cause exactly when some clue points there and none contradicts it.
   claim every cause: KnownCause {
     (result == :classified(cause))

@@ -1,4 +1,6 @@
 // Masks addresses in a server's reply. All later steps see only what this module lets through.
+part proofs/privacy
+
 import unicode
 import ./attempts { Recipient }
 import ./phrases
@@ -27,43 +29,105 @@ const name_ends = ascii_set(" \t\r\n<>()[],;:")
 
 // Masks the recipient's address as <recipient>, and any other as <address>.
 pub fn hide_addresses(reply: Str, recipient: Recipient) -> Redacted {
+  // All that's shown is masks, and the text between the addresses.
+  spec whole = with_plain_at_signs(reply)
+  claim result.text == masked(whole, find_addresses(whole, recipient), whole.size)
+
+  plain = with_plain_at_signs(reply)
+  addresses = find_addresses(plain, recipient)
+  var text = "", done = 0
+  for index, address in addresses {
+    invariant done == end_of(addresses[..index])
+    invariant text == masked(plain, addresses[..index], done)
+    invariant not text.has('@')
+
+    proof shows_no_at_sign(plain, done, address.start)
+    text.add(plain[done..address.start])
+    text.add(address.mask())
+    done = address.end
+  }
+
+  proof shows_no_at_sign(plain, done, plain.size)
+  text.add(plain[done..])
+  Redacted { text }
+}
+
+fn with_plain_at_signs(reply: Str) -> Text {
+  claim every sign in at_signs { not result.contains(sign) }
+
   var plain: Text = reply
-  for sign in at_signs {
+  for index, sign in at_signs {
+    invariant every done in at_signs[..index] { not plain.contains(done) }
+
+    prove every other in at_signs { other.size > 0 and not other.has('@') }
+    prove every done in at_signs[..index + 1] {
+      not plain.bytes.replace(sign, "@").contains(done)
+    } by {
+      replacing_leaves_none(plain, sign, done)
+    }
+
     if plain.contains(sign) { plain = plain.replace(sign, "@") }
   }
 
-  var text = "", rest = plain[..]
-  loop {
-    invariant not text.has('@')
-
-    (before, after) = rest.cut('@')
-    tail = after else return Redacted { text: text + before }
-    domain = tail.first_bytes(domain_size(tail))
-    (start, mask) = find_name(before, domain, recipient)
-    text.add(before.first_bytes(start))
-    rest = tail.last_bytes(tail.size - domain.size)
-
-    // A mask has brackets of its own, so it takes the place of those around the address.
-    if text.ends_with("<") and rest.starts_with(">") {
-      _ = text.pop()
-      rest = rest.trim_prefix(">")
-    }
-
-    text.add(mask)
-  }
+  plain
 }
 
-// Returns where the address that ends with `before`, an @ and `domain` starts, and its mask.
-fn find_name(before: Str, domain: Str, recipient: Recipient) -> (Int, Str) {
-  claim not result.1.has('@')
+// The bytes of a reply from `start` up to `end`.
+data Address { start: Size, end: Size, is_recipient: Bool }
+
+fn Address.mask(self) -> Str {
+  if @is_recipient { recipient_mask } else { address_mask }
+}
+
+fn find_addresses(text: Str, recipient: Recipient) -> List<Address> {
+  // The addresses are in order, each holds an @, and no private byte is left outside them.
+  claim are_addresses(text, result) and can_show(text, end_of(result), text.size)
+
+  var addresses = List<Address>(), done = 0
+  while next_address(text, done, recipient) is some(address) {
+    invariant done == end_of(addresses)
+      and 0 <= done <= text.size
+      and are_addresses(text, addresses)
+
+    addresses.push(address)
+    done = address.end
+  }
+
+  addresses
+}
+
+fn next_address(text: Str, from: Size, recipient: Recipient) -> Address? {
+  require from <= text.size
+  claim can_show(text, from, result?.start else text.size)
+  claim if result is some(address) { part_of(text, address.start, address.end).has('@') }
+
+  (before, some(tail)) = text[from..].cut('@') else return none
+  domain = tail.first_bytes(domain_size(tail))
+  (name_start, is_recipient) = find_name(before, domain, recipient)
+  start = from + name_start
+  end = from + before.size + 1 + domain.size
+
+  // A mask has brackets of its own, so it takes the place of those around the address.
+  brackets = Int(start > from and text[start - 1] == '<' and text.get(end) == '>')
+  prove every k in from..from + before.size { text[k] != '@' }
+  prove text[from + before.size] == '@'
+  prove start == from or not is_usual_in_names(text[start - 1])
+  prove can_show(text, from, start)
+  prove text.bytes[start - brackets..end + brackets][from + before.size - start + brackets] == '@'
+  Address { start: start - brackets, end: end + brackets, is_recipient }
+}
+
+// Returns where the address that ends with `before`, an @ and `domain` starts, and whether it's the
+// recipient's.
+fn find_name(before: Str, domain: Str, recipient: Recipient) -> (Int, Bool) {
+  claim 0 <= result.0 <= before.size
+    and (result.0 == 0 or not is_usual_in_names(before[result.0 - 1]))
 
   var start = before.size
   for name in names_of(recipient) {
     name_start = start_of_suffix(before, name) else continue
     is_whole = name_start == 0 or not continues_name(before[name_start - 1])
-    if is_whole and unicode.equals_no_case(domain, recipient.domain) {
-      return (name_start, recipient_mask)
-    }
+    if is_whole and unicode.equals_no_case(domain, recipient.domain) { return (name_start, true) }
 
     start = min(start, name_start)
   }
@@ -74,7 +138,7 @@ fn find_name(before: Str, domain: Str, recipient: Recipient) -> (Int, Str) {
   }
 
   while start > 0 and not name_ends.has(before[start - 1]) { start -= 1 }
-  (start, address_mask)
+  (start, false)
 }
 
 fn domain_size(text: Str) -> Int {
@@ -173,4 +237,39 @@ fn continues_name(byte: u8) -> Bool { is_word_byte(byte) or byte is '.' | '-' | 
 
 fn joins_words(char: Char) -> Bool {
   char.is_digit() or (unicode.is_letter(char) and not phrases.is_unspaced(char))
+}
+
+spec fn end_of(addresses: [Address]) -> Int { addresses.last()?.end else 0 }
+
+// The text up to `end`, with a mask in place of each address.
+spec fn masked(text: [u8], addresses: [Address], end: Int) -> [u8] {
+  between = part_of(text, end_of(addresses), end)
+  last = addresses.last() else return between
+  masked(text, addresses[..addresses.size - 1], last.start) + last.mask() + between
+}
+
+spec fn part_of(text: [u8], start: Int, end: Int) -> [u8] {
+  if 0 <= start <= end <= text.size { text[start..end] } else { [] }
+}
+
+// Whether this byte is an @, or is in the run of a name's usual characters that ends at one.
+spec fn is_private(text: [u8], at: Int) -> Bool {
+  0 <= at and any sign in at..text.size {
+    text[sign] == '@' and every k in at..sign { is_usual_in_names(text[k]) }
+  }
+}
+
+spec fn is_usual_in_names(byte: u8) -> Bool {
+  byte is 'a'..='z' | 'A'..='Z' | '0'..='9' | '.' | '-' | '_' | '+' | 0x80..=0xff
+}
+
+spec fn can_show(text: [u8], start: Int, end: Int) -> Bool {
+  0 <= start <= end <= text.size and every at in start..end { not is_private(text, at) }
+}
+
+spec fn are_addresses(text: [u8], addresses: [Address]) -> Bool {
+  every index, address in addresses {
+    can_show(text, if index == 0 { 0 } else { addresses[index - 1].end }, address.start)
+      and part_of(text, address.start, address.end).has('@')
+  }
 }
