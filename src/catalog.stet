@@ -3,7 +3,6 @@ import ./causes { Clue, Verdict }
 import ./diagnosis { Diagnosis }
 import ./known { Known }
 import ./learning { Shape }
-import ./masks
 import ./privacy { Redacted }
 
 // A shape's position in its Catalog.
@@ -17,15 +16,15 @@ fn Example.keep_earlier(edit self, at: Moment, reply: Redacted, clues: [Clue]) {
 }
 
 // `with_name` is the shape with the recipient's bare name left in, if that's the same every time.
-type Sightings { refusals: Int, earliest: Example, with_name: Text? }
+type Sightings { refusals: Int, earliest: Example, with_name: Shape? }
 
 pub type Catalog { shapes: Map<Shape, Sightings> = Map() }
 
 pub fn Catalog.new() -> Catalog { Catalog {} }
 
 pub fn Catalog.add(edit self, diagnosis: Diagnosis, at: Moment) -> ShapeId {
-  shape = Shape { text: masks.shape_of(diagnosis.example), verdict: diagnosis.verdict }
-  with_name = diagnosis.with_name.map(reply => masks.shape_of(reply))
+  shape = Shape.of(diagnosis.example, diagnosis.verdict)
+  with_name = diagnosis.with_name.map(reply => Shape.of(reply, diagnosis.verdict))
   position = @shapes.position(shape) else {
     earliest = Example { at, reply: diagnosis.example, clues: diagnosis.clues }
     @shapes.position_or_insert(shape, Sightings { refusals: 0, earliest, with_name })
@@ -38,14 +37,15 @@ pub fn Catalog.add(edit self, diagnosis: Diagnosis, at: Moment) -> ShapeId {
   ShapeId(u32(position))
 }
 
-pub data Template {
-  text: Text,
-  verdict: Verdict,
-  refusals: Int,  // Every attempt that was refused this way, including retries.
-  pairs: Int,     // The pairs whose trouble is blamed on it.
-  earliest: Example,
-  is_new: Bool,  // No known template stands for any of its shapes.
+pub type Template {
+  pub readonly text: Text,
+  pub readonly verdict: Verdict,
+  pub readonly refusals: Int,  // Every attempt that was refused this way, including retries.
+  pub readonly pairs: Int,     // The pairs whose trouble is blamed on it.
+  pub readonly earliest: Example,
+  pub readonly is_new: Bool,  // No known template stands for any of its shapes.
 }
+  claim not @text.has('@')
 
 // `blamed` says how many pairs blame each shape. The templates with the most pairs come first.
 pub fn Catalog.templates(self, blamed: Map<ShapeId, Int>, known: Known) -> List<Template> {
@@ -77,7 +77,9 @@ pub fn Catalog.templates(self, blamed: Map<ShapeId, Int>, known: Known) -> List<
 // In "mail is refused", sent to mail@x.example, the masked name was really one of the fixed words.
 // That shows when other recipients got the same words.
 fn Catalog.usual_shape(self, shape: Shape, sightings: Sightings) -> Shape {
-  text = sightings.with_name else return shape
-  usual = Shape { text, verdict: shape.verdict }
+  // A name is only put back if some reply still reads that way with its own recipient masked.
+  claim result == shape or @shapes.has(result)
+
+  usual = sightings.with_name else return shape
   if @shapes.has(usual) { usual } else { shape }
 }

@@ -51,3 +51,16 @@ test "a recipient whose name is one of the fixed words doesn't make a template o
     == ["2 unclassified: 550 mail is refused"]
   expect summary([("ann", "550 ann is refused")]) == ["1 unclassified: 550 <recipient> is refused"]
 }
+
+test "a name that only its owner was sent stays masked, however often it's repeated" {
+  expect summary([("ann", "550 ann is refused"), ("ann", "550 ann is refused"), ("bob", "550 no")])
+    == ["2 unclassified: 550 <recipient> is refused", "1 unclassified: 550 no"]
+}
+
+test "one recipient's name isn't put back in a template that others share" {
+  expect summary([
+    ("mail", "550 mail is gone"),
+    ("ann", "550 ann is gone"),
+    ("bob", "550 mail is gone"),
+  ]) == ["2 unclassified: 550 <recipient> is gone", "1 unclassified: 550 mail is gone"]
+}

@@ -15,6 +15,8 @@ pub type Known {
 pub fn Known.empty() -> Known { Known {} }
 
 pub fn Known.parse(file: [u8]) -> Known {
+  claim if succeeds and not file.has('@') { not result.has_at_sign() }
+
   lines = (file.utf8() else fail NotAKnownFile {}).lines()
   if not lines.is_empty() and lines[0] != header { fail NotAKnownFile {} }
 
@@ -24,8 +26,9 @@ pub fn Known.parse(file: [u8]) -> Known {
 }
 
 pub fn Known.add(edit self, template: Str) {
-  // Nothing that was known is forgotten.
+  // Nothing that was known is forgotten, and nothing else is added.
   claim @templates.has(template) and @templates.has_all(old @templates)
+  claim every each in @templates { each == template or (old @templates).has(each) }
 
   @templates.add(template)
   words = template.words().list()
@@ -49,7 +52,13 @@ pub fn Known.covers(self, shape: Str) -> Bool {
   })
 }
 
+pub spec fn Known.has_at_sign(self) -> Bool {
+  any template in @templates { template.has('@') }
+}
+
 pub fn Known.file_text(self) -> Text {
+  claim if not @has_at_sign() { not result.has('@') }
+
   var text = "{header}\n"
   for template in @templates { text.add("{template}\n") }
   text

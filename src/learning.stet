@@ -2,6 +2,7 @@
 // The answer doesn't depend on their order.
 import ./causes { Verdict }
 import ./masks { wildcard }
+import ./privacy { Redacted }
 
 // Fewer wordings than this are more likely different messages than one with a variable in it.
 const min_variants = 4
@@ -10,7 +11,13 @@ const min_variants = 4
 const words_per_wildcard = 3
 
 // A masked reply. Its verdict is part of it, so replies with different causes are never merged.
-pub data Shape { text: Text, verdict: Verdict }
+pub type Shape { pub readonly text: Text, pub readonly verdict: Verdict }
+  claim not @text.has('@')
+
+// Other modules have no other way to make one, so no template comes from an unmasked reply.
+pub fn Shape.of(reply: Redacted, verdict: Verdict) -> Shape {
+  Shape { text: masks.shape_of(reply), verdict }
+}
 
 // Returns each shape's template, which is the shape with a wildcard for each word that varies.
 pub fn generalize(shapes: [Shape]) -> List<Shape> {
@@ -30,6 +37,8 @@ pub fn generalize(shapes: [Shape]) -> List<Shape> {
 
 // Returns a new text for each shape that has enough variants. It always has more wildcards.
 fn find_merges(shapes: [Shape]) -> Map<Shape, Text> {
+  claim every _, text in result { not text.has('@') }
+
   var merges = Map<Shape, Text>()
   for _, family in shapes.group_by(shape => family_of(shape)) {
     if family.size < min_variants { continue }
@@ -71,6 +80,8 @@ fn has_code(word: Str) -> Bool { word.bytes.any(byte => byte.is_digit()) }
 // Each shape proposes to mask its rare words, which at most `max_uses` shapes have in that place.
 // Returns the positions in `family` of the shapes behind each proposal.
 fn proposals(family: [Shape], max_uses: Int) -> Map<Text, List<Int>> {
+  claim every text, _ in result { not text.has('@') }
+
   var uses = Map<(Int, Text), Int>()
   for shape in family {
     for position, word in shape.text.words().list() { uses.increment((position, word)) }

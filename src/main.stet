@@ -52,13 +52,21 @@ fn parse_known(file: cli.File, contents: [u8]) -> Known {
   }
 }
 
+fn with_templates(file: cli.File, contents: [u8], templates: [Template]) -> Text {
+  // A file without an @ never gains one.
+  claim if succeeds and not contents.has('@') { not result.has('@') }
+
+  var known = parse_known(file, contents)
+  for template in templates { known.add(template.text) }
+  known.file_text()
+}
+
 // The file is read again, since another run may have added to it meanwhile.
 fn remember(file: cli.File, templates: [Template]) {
-  io.update(file.path(), contents => {
-    var known = parse_known(file, contents else "")
-    for template in templates { known.add(template.text) }
-    known.file_text().bytes
-  }) catch io.Error(e) {
+  io.update(
+    file.path(),
+    contents => with_templates(file, contents else "", templates).bytes,
+  ) catch io.Error(e) {
     fail Failure.write_failed("the templates may not have been remembered: {e.unquoted()}")
   }
 }

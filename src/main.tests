@@ -254,6 +254,55 @@ test "whatever fails, the known templates are the old ones or the new ones" with
   })
 }
 
+// Ways for a reply to name NAME, who's the recipient, or OTHER, who isn't.
+table Mention | text: Str {
+  address     | "<NAME@x.example>"
+  name_alone  | "user NAME"
+  path        | "/var/mail/NAME/new"
+  link        | "https://x.example/?u=NAME%40x.example"
+  escaped     | "%3CNAME%3E"
+  return_path | "bounce-NAME=x.example@acme.example"
+  alias       | "OTHER@y.example"
+  html_alias  | "OTHER&#64;y.example"
+  wrapped     | "to\n550 NAME"
+  nobody      | "that"
+}
+
+table Ending | text: Str {
+  unknown    | "5.1.1 unknown"
+  full       | "is over quota"
+  held       | "is on hold here"
+  kept       | "is on hold there"
+  torn       | `", torn`
+}
+
+type Person = Int where 0 <= it <= 3
+type Refusals = List<(Person, Mention, Ending)> where it.size <= 12
+
+// What a run prints and saves, if the people in its log have these names.
+fn run_with_names(refusals: Refusals, names: [Str], known: Str) -> (CommandResult, Text?) {
+  var log = copy header
+  for at, (person, mention, ending) in refusals {
+    name = names[person]
+    who = mention.text.replace("NAME", name.upper_ascii()).replace("OTHER", names[3 - person])
+    log.add(
+      "2027-01-07T09:00:00Z,m{at},{name}@x.example,acme,bounced,\"550 {who} {ending.text}\"\n"
+    )
+  }
+
+  (run_command("--known {known} --remember --top 99", input: log), read_file(known))
+}
+
+test "nothing that's printed or saved depends on anyone's name" (refusals: Refusals)
+    with scenarios {
+  with_tool(() => {
+    one = run_with_names(refusals, ["ann", "bob", "cy.young", "di+news"], "one")
+    other = run_with_names(refusals, ["zq_vk", "wolfgang", "x9", "li-na"], "other")
+    expect one == other
+    expect one.0.exit_code == u8(refusals.any(it => it.2 == :torn)) and one.1 is not none
+  })
+}
+
 const example_log: [u8] = embed "../examples/attempts.csv"
 const example_digest: [u8] = embed "../examples/digest.txt"
 

@@ -31,6 +31,8 @@ const max_ipv6_size = 50
 
 // Returns the reply's words, masked, with a space between them. The codes are kept.
 pub fn shape_of(reply: Redacted) -> Text {
+  claim not result.has('@')
+
   var shape = "", previous: Str? = none
   for word in reply.text.words() {
     if previous is not none { shape.push(' ') }
@@ -42,6 +44,8 @@ pub fn shape_of(reply: Redacted) -> Text {
 }
 
 fn add_word(edit shape: Text, word: Str) {
+  claim if not (old shape).has('@') and not word.has('@') { not shape.has('@') }
+
   if word == wildcard { return shape.add("*") }
   url_start = word.find_bytes("http://") else word.find_bytes("https://") else word.size
   add_values(edit shape, word[..url_start])
@@ -52,6 +56,8 @@ fn add_word(edit shape: Text, word: Str) {
 }
 
 fn add_values(edit shape: Text, text: Str) {
+  claim if not (old shape).has('@') and not text.has('@') { not shape.has('@') }
+
   var rest = text
   while rest.find_in(value_bytes) is some(start) {
     end = rest.skip(start, value_bytes)
@@ -65,6 +71,8 @@ fn add_values(edit shape: Text, text: Str) {
 
 // A run may hold several fields, as in ip=192.0.2.1:25.
 fn add_run(edit shape: Text, run: Str) {
+  claim if not (old shape).has('@') and not run.has('@') { not shape.has('@') }
+
   var rest = run, is_field_start = true
   loop {
     if is_field_start and ipv6_size(rest) is some(size) { return shape.add("<ip>{rest[size..]}") }
@@ -78,6 +86,8 @@ fn add_run(edit shape: Text, run: Str) {
 }
 
 fn add_field(edit shape: Text, field: Str) {
+  claim if not (old shape).has('@') and not field.has('@') { not shape.has('@') }
+
   tail = field.trim_start_chars(sentence_marks)
   value = tail.trim_end_chars(sentence_marks)
   shape.add(field[..field.size - tail.size])
@@ -86,6 +96,8 @@ fn add_field(edit shape: Text, field: Str) {
 }
 
 fn mask_for(value: Str) -> Str? {
+  claim result is not some(mask) or not mask.has('@')
+
   if is_host(value) { return "<host>" }
   if value.find_in(digits) is none {
     if date_words.has(value) { return "<date>" }

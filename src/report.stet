@@ -142,6 +142,11 @@ fn new_templates(digest: Digest, top: Top) -> Text {
 }
 
 fn template_list(templates: [Template], top: Top) -> Text {
+  // An @ could only come from one of the team's phrases.
+  claim if templates.all(it => not it.earliest.clues.any(clue => clue.source.has('@'))) {
+    not result.has('@')
+  }
+
   var text = ""
   for template in templates.first_items(top) {
     text.add(if template.text.is_empty() { "(no reply)\n" } else { "{template.text}\n" })
@@ -157,6 +162,8 @@ fn template_list(templates: [Template], top: Top) -> Text {
 }
 
 fn verdict_with_evidence(template: Template) -> Text {
+  claim if not template.earliest.clues.any(clue => clue.source.has('@')) { not result.has('@') }
+
   clues = template.earliest.clues
   match template.verdict {
     :classified(cause) => {
