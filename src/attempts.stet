@@ -112,8 +112,20 @@ fn Columns.parse_row(self, cells: [Text], line: Int) -> Attempt {
   Attempt { at, message_id, recipient, customer, provider, status, reply: cells[@reply] }
 }
 
+// Whether any row so far wasn't CSV, or wasn't an attempt.
+pub spec fn met_bad_row() -> Bool {
+  csv.LineReader.add_line returned :invalid(_)
+    or csv.LineReader.reread_next returned some(:invalid(_))
+    or csv.LineReader.end returned :invalid(_)
+    or Columns.parse_row failed _
+}
+
 // Takes a log one line at a time, so that the log never has to fit in memory.
-pub unique type LogReader { rows: csv.LineReader, columns: Columns? = none }
+pub unique type LogReader {
+  rows: csv.LineReader,
+  columns: Columns? = none,
+  pub readonly bad_rows: Size = 0,
+}
 
 pub fn LogReader.new() -> LogReader {
   var rows = csv.line_reader(',')
@@ -125,6 +137,8 @@ pub fn LogReader.new() -> LogReader {
 }
 
 pub fn LogReader.add_line(edit self, line: [u8], handle: fn(Row)) {
+  claim if succeeds { (@bad_rows > 0) == (old @bad_rows > 0 or met_bad_row()) }
+
   // Servers reply in any encoding, and a stray byte is no reason to lose the attempt. Each such
   // byte becomes a character of its own, since making them all U+FFFD would merge different pairs.
   step = if line.utf8() is none {
@@ -137,7 +151,11 @@ pub fn LogReader.add_line(edit self, line: [u8], handle: fn(Row)) {
 }
 
 pub fn LogReader.finish(edit self, handle: fn(Row)) {
+  claim if succeeds { (@bad_rows > 0) == (old @bad_rows > 0 or met_bad_row()) }
+
   while @rows.is_mid_row() {
+    invariant (@bad_rows > 0) == (old @bad_rows > 0 or met_bad_row())
+
     step = @rows.end()
     @handle_steps(step, handle)
   }
@@ -146,8 +164,16 @@ pub fn LogReader.finish(edit self, handle: fn(Row)) {
 }
 
 fn LogReader.handle_steps(edit self, first: csv.LineResult, handle: fn(Row)) {
+  claim if succeeds {
+    (@bad_rows > 0) == (old @bad_rows > 0 or met_bad_row() or first is :invalid(_))
+  }
+
   @handle_step(first, handle)
-  while @rows.reread_next() is some(step) { @handle_step(step, handle) }
+  while @rows.reread_next() is some(step) {
+    invariant (@bad_rows > 0) == (old @bad_rows > 0 or met_bad_row() or first is :invalid(_))
+
+    @handle_step(step, handle)
+  }
 }
 
 fn LogReader.handle_step(edit self, step: csv.LineResult, handle: fn(Row)) {
@@ -155,10 +181,15 @@ fn LogReader.handle_step(edit self, step: csv.LineResult, handle: fn(Row)) {
     :need_input => {}
     :invalid(kind) => {
       if @columns is none { fail BadHeader { reason: "in the header, {kind.message()}" } }
+      @bad_rows += 1
       handle(:bad(BadRow { line: @rows.line, reason: "{kind.message()}" }))
     }
     :row => if @columns is some(columns) {
-      attempt = columns.parse_row(@rows.row, @rows.line) catch bad { return handle(:bad(bad)) }
+      attempt = columns.parse_row(@rows.row, @rows.line) catch bad {
+        @bad_rows += 1
+        return handle(:bad(bad))
+      }
+
       handle(:attempt(attempt))
     } else {
       @columns = Columns.of_header(@rows.row)

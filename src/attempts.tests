@@ -46,9 +46,41 @@ test "a bad row is reported by its line, and costs no other row" {
   expect rows_of(log) == [good, "3: {damage.reason}", good]
 }
 
+type Entry = good | wrapped | blank | damaged(Damage)
+
+test "each row is an attempt or is reported, whatever damage is around it" (entries: List<Entry>) {
+  var log = copy header, expected = List<Text>()
+  for entry in entries {
+    match entry {
+      :good => {
+        log.add(good_row)
+        expected.push("m1 ann  bounced 550 no")
+      }
+      :wrapped => {
+        log.add(good_row.replace("550 no", "\"550-no\n550 never\""))
+        expected.push("m1 ann  bounced 550-no\n550 never")
+      }
+      :blank => log.add("\n")
+      :damaged(damage) => {
+        expected.push("{log.count("\n") + 1}: ")
+        log.add(good_row.replace(damage.cell, damage.damaged))
+      }
+    }
+  }
+
+  // What's wrong with an unclosed quote depends on what follows it, so the reasons are left out.
+  rows =
+    rows_of(log).map(row => if row.cut(':') is (line, some(_)) { "{line}: " } else { copy row })
+  expect rows == expected
+}
+
 test "a log needs a header with each column once" {
   expect rows_of("") fails BadHeader { reason: "there's no header row" }
   expect rows_of(good_row) fails BadHeader { reason: "the header has no column named time" }
+  expect rows_of("\"" + header + good_row) fails BadHeader {
+    reason: "in the header, a quote isn't closed",
+  }
+
   expect rows_of("time," + header) fails BadHeader {
     reason: "the header has two columns named time",
   }

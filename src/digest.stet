@@ -41,7 +41,7 @@ fn Names.name(self, id: u32) -> Str { @seen.key_at(id) }
 pub type Intake {
   rules: Rules,
   attempts: Int = 0,
-  pub readonly bad_rows: Int = 0,
+  pub readonly bad_rows: Size = 0,
   period: Period? = none,
   ledger: Ledger = Ledger.new(),
   catalog: Catalog = Catalog.new(),
@@ -51,7 +51,7 @@ pub type Intake {
 
 pub fn Intake.new(take rules: Rules) -> Intake { Intake { rules } }
 
-pub fn Intake.add_bad_row(edit self) { @bad_rows += 1 }
+pub fn Intake.add_bad_rows(edit self, count: Size) { @bad_rows += count }
 
 pub fn Intake.add(edit self, attempt: Attempt) {
   spec key = ledger.pair_key(attempt.message_id, attempt.recipient)
@@ -95,6 +95,8 @@ spec fn stands_for(event: Event, attempt: Attempt, rules: Rules) -> Bool {
 }
 
 pub fn Intake.digest(self, threshold: Percent, known: Known?) -> Digest {
+  claim result.bad_rows == @bad_rows
+
   Digest {
     attempts: @attempts,
     bad_rows: @bad_rows,

@@ -2,7 +2,7 @@
 import cli
 import io
 import system
-import ./attempts { BadHeader, LogReader, Row }
+import ./attempts { BadHeader, LogReader, Row, met_bad_row }
 import ./catalog { Template }
 import ./digest { Intake }
 import ./known { Known }
@@ -77,32 +77,46 @@ fn print_digest(text: Str) {
   }
 }
 
-fn add_row(edit intake: Intake, log_name: Str, row: Row) {
+fn add_row(edit intake: Intake, edit bad_rows_seen: Int, log_name: Str, row: Row) {
+  claim intake.bad_rows == old intake.bad_rows
+
   match row {
     :attempt(attempt) => intake.add(attempt)
     :bad(bad) => {
-      intake.add_bad_row()
-      if intake.bad_rows <= max_bad_rows_shown { warn("{log_name}:{bad.line}: {bad.reason}") }
+      bad_rows_seen += 1
+      if bad_rows_seen <= max_bad_rows_shown { warn("{log_name}:{bad.line}: {bad.reason}") }
     }
   }
 }
 
 // Reads standard input if there's no file.
 fn read_log(edit intake: Intake, file: cli.File?) {
+  // A bad row always shows in the count, whether it's in this log or an earlier one.
+  claim if succeeds {
+    (intake.bad_rows > 0) == (old intake.bad_rows > 0 or met_bad_row())
+  }
+
+  // It reads to the end, or fails.
+  claim if succeeds {
+    io.Reader.each_line returned _ and LogReader.finish returned _
+  }
+
   name = file?.text() else "standard input"
-  var reader = LogReader.new()
+  var reader = LogReader.new(), bad_rows_seen: Int = intake.bad_rows
   {
     io.reader_or_stdin(file?.path()).each_line(line => {
-      reader.add_line(line, row => add_row(edit intake, name, row))
+      reader.add_line(line, row => add_row(edit intake, edit bad_rows_seen, name, row))
     })
 
-    reader.finish(row => add_row(edit intake, name, row))
+    reader.finish(row => add_row(edit intake, edit bad_rows_seen, name, row))
   } catch e {
     match e {
       BadHeader(header) => fail Failure.bad_input("{name}: {header.reason}")
       io.Error(error) => fail Failure.bad_input("{error.unquoted()}")
     }
   }
+
+  intake.add_bad_rows(reader.bad_rows)
 }
 
 fn run(options: Options) -> u8 {
@@ -110,6 +124,18 @@ fn run(options: Options) -> u8 {
   claim before remember(_, _) { io.write_stdout returned _ }
   claim if not options.remember { remember never called }
   claim never uses files except [files.read, remember]
+
+  // A digest that left out a row says so, and so does the exit code.
+  claim before io.write_stdout(text) {
+    if met_bad_row() { report.is_marked_incomplete(text) }
+  }
+
+  claim if succeeds { result == u8(met_bad_row()) }
+
+  // There's no digest until each log has been read.
+  claim before io.write_stdout(_) {
+    read_log never failed and read_log.calls.size == max(options.logs.size, 1)
+  }
 
   known = options.known.map(file => read_known(file, may_be_missing: options.remember))
   var intake = Intake.new(read_rules(options.rules))

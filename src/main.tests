@@ -47,6 +47,16 @@ test "bad rows are reported without their addresses, and the rest is digested" w
   })
 }
 
+test "bad rows of any kind add up across logs, and a good log after them hides none"
+    with scenarios {
+  with_tool(() => {
+    write_file("bad.csv", header + "short\n".repeat(4) + "stray\rreturn\n" + "\"cut off")
+    result = run_command("bad.csv bad.csv log.csv")
+    expect result.exit_code == 1 and result.stdout.contains("\nINCOMPLETE: 12 bad rows left out\n")
+    expect result.stderr.lines().size == 11
+  })
+}
+
 test "a pair's retries count once, even across logs" with scenarios {
   with_tool(() => {
     deferral = "2027-01-07T08:00:00Z,m1,ANN@x.example,acme,deferred,421 busy\n"

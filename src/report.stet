@@ -13,6 +13,8 @@ pub type Top = Int where it >= 1
 
 // No list has more than `top` entries, and each says what it leaves out.
 pub fn render(digest: Digest, top: Top) -> Text {
+  claim if digest.bad_rows > 0 { is_marked_incomplete(result) }
+
   classified = digest.templates.filter(template => template.verdict is :classified(_))
   unclassified = digest.templates.filter(template => template.verdict is not :classified(_))
   [
@@ -28,14 +30,20 @@ pub fn render(digest: Digest, top: Top) -> Text {
   ].join("\n")
 }
 
+pub spec fn is_marked_incomplete(text: [u8]) -> Bool { text.contains("\nINCOMPLETE: ") }
+
 fn heading(digest: Digest) -> Text {
+  claim if digest.bad_rows > 0 { is_marked_incomplete(result) }
+
   pairs = digest.total.pairs
   var text = "Bounce reason digest"
   if digest.period is some(period) { text.add(", {period.first} to {period.last}") }
   text.add("\n{digest.attempts.with_noun("attempt", "attempts")} for ")
   text.add("{pairs.with_noun("message and recipient pair", "message and recipient pairs")}\n")
   if digest.bad_rows > 0 {
+    spec start = text.size - 1
     text.add("INCOMPLETE: {digest.bad_rows.with_noun("bad row", "bad rows")} left out\n")
+    prove appears_at(text, "\nINCOMPLETE: ", start)
   }
 
   text
