@@ -28,6 +28,12 @@ test "a reply may span lines, and needn't be UTF-8" {
   expect rows_of(concat([start, [u8(0xe9)]])) == ["m1 ann  bounced \u{10fee9}"]
 }
 
+test "a message's id and a recipient are read whole, so no two pairs become one" {
+  part = each("a", "a@b", "a+b", "a.b", "a b", "é", "a".repeat(300))
+  row = good_row.replace("m1", "<M{part}@mx.example>").replace("ann", "x{part}")
+  expect rows_of(header + row) == ["<M{part}@mx.example> x{part}  bounced 550 no"]
+}
+
 table Damage | cell: Str    | damaged: Str | reason: Str {
   time       | "T09:00:00Z" | ""           | "the time isn't like 2027-01-07T09:30:00Z"
   message    | "m1"         | " "          | "the message_id is blank"

@@ -25,8 +25,9 @@ grep -q '200,000 pairs, 200,000 refusals' out
 # Replies of megabytes, each made of one awkward piece.
 python3 - > long.csv <<END
 print("$header")
-for at, piece in enumerate(["@", "a@", ":", "=", ".", "ann ", "5.1.1;", "550-", "user ", '""@', "\n"]):
+pieces = ["@", "a@", ":", "=", ".", "ann ", "5.1.1;", "550-", "user ", '""@', "\n", "%3Cann", "a&#64;"]
+for at, piece in enumerate(pieces):
     print(f'2027-01-07T09:00:00Z,m{at},ann@x.example,acme,bounced,"{piece * 1000000}"')
 END
 "$PROGRAM" long.csv > out
-grep -q '^11 attempts' out
+grep -q '^13 attempts' out
