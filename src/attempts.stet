@@ -154,8 +154,6 @@ pub fn LogReader.finish(edit self, handle: fn(Row)) {
   claim if succeeds { (@bad_rows > 0) == (old @bad_rows > 0 or met_bad_row()) }
 
   while @rows.is_mid_row() {
-    invariant (@bad_rows > 0) == (old @bad_rows > 0 or met_bad_row())
-
     step = @rows.end()
     @handle_steps(step, handle)
   }

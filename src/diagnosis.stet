@@ -28,9 +28,7 @@ const sender_phrases = phrases_about_sender()
 
 fn phrases_about_sender() -> SenderPhrases {
   var found = Phrases.new()
-  for at, hint in sender_hints {
-    invariant every done in sender_hints[..at] { found.has(done, :about_sender) }
-
+  for hint in sender_hints {
     if not found.add(hint, :about_sender) { panic("each hint has a word") }
   }
 
@@ -119,16 +117,7 @@ fn find_clues(text: Str, rules: Rules) -> List<Clue> {
   words = plain.words().list()
   var clues = status_clues(words)
   rules.phrases.find(words, edit clues)
-  prove every sign: Sign {
-    if gives(words, rules, sign) { has_sign(clues, sign) }
-  }
-
   sender_phrases.phrases.find(words, edit clues)
-  prove every sign: Sign {
-    if gives(words, rules, sign) { has_sign(clues, sign) }
-  }
-
-  prove if hints_at_sender(words) { has_sign(clues, :about_sender) }
 
   // An address that isn't the recipient's may be the sender's.
   if text.contains(privacy.address_mask) {
@@ -147,9 +136,7 @@ fn status_clues(words: [Str]) -> List<Clue> {
   claim every sign: Sign { has_sign(result, sign) == has_code(words, sign) }
 
   var clues = List<Clue>()
-  for at, word in words {
-    invariant every sign: Sign { has_sign(clues, sign) == has_code(words[..at], sign) }
-
+  for word in words {
     if codes.status_clue(word) is some(clue) { clues.push_unique(clue) }
   }
 

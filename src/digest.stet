@@ -83,7 +83,6 @@ pub fn Intake.add(edit self, attempt: Attempt) {
     event.verdict = found.verdict
   }
 
-  prove stands_for(event, attempt, @rules)
   @ledger.record(ledger.pair_key(attempt.message_id, attempt.recipient), event)
 }
 

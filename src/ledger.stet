@@ -109,16 +109,6 @@ pub fn pair_key(message_id: Str, recipient: Recipient) -> PairKey {
 // Two attempts have the same key exactly when they have the same message and recipient.
 pub proof fn keys_tell_pairs_apart(id: Str, to: Recipient, other_id: Str, other_to: Recipient) {
   claim (pair_key(id, to) == pair_key(other_id, other_to)) == (id == other_id and to == other_to)
-
-  address = to.name.bytes + "@" + to.domain
-  other_address = other_to.name.bytes + "@" + other_to.domain
-  prove Text(pair_key(id, to)) == sized_text(id) + address
-  prove Text(pair_key(other_id, other_to)) == sized_text(other_id) + other_address
-  sized_apart(id, address, other_id, other_address)
-  if address == other_address {
-    prove address[to.name.size] == '@' and other_address[other_to.name.size] == '@'
-    prove to.name.size == other_to.name.size
-  }
 }
 
 pub type Ledger { pub readonly pairs: Map<PairKey, Pair> = Map() }

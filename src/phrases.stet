@@ -90,12 +90,9 @@ pub fn Phrases.find(self, words: [Str], edit clues: List<Clue>) {
   claim (old clues).is_prefix_of(clues)
 
   for at, word in words {
-    invariant (old clues).is_prefix_of(clues)
     invariant @has_found_before(at, words, clues)
 
     for index, phrase in @by_first_word.get(word) else continue {
-      invariant (old clues).is_prefix_of(clues)
-      invariant @has_found_before(at, words, clues)
       invariant @by_first_word.get(word) is some(phrases)
         and has_found(phrases[..index], words, at, clues)
 

@@ -57,9 +57,6 @@ fn with_plain_at_signs(reply: Str) -> Text {
 
   var plain: Text = reply
   for index, sign in at_signs {
-    invariant every done in at_signs[..index] { not plain.contains(done) }
-
-    prove every other in at_signs { other.size > 0 and not other.has('@') }
     prove every done in at_signs[..index + 1] {
       not plain.bytes.replace(sign, "@").contains(done)
     } by {
@@ -109,11 +106,6 @@ fn next_address(text: Str, from: Size, recipient: Recipient) -> Address? {
 
   // A mask has brackets of its own, so it takes the place of those around the address.
   brackets = Int(start > from and text[start - 1] == '<' and text.get(end) == '>')
-  prove every k in from..from + before.size { text[k] != '@' }
-  prove text[from + before.size] == '@'
-  prove start == from or not is_usual_in_names(text[start - 1])
-  prove can_show(text, from, start)
-  prove text.bytes[start - brackets..end + brackets][from + before.size - start + brackets] == '@'
   Address { start: start - brackets, end: end + brackets, is_recipient }
 }
 
