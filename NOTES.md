@@ -9,13 +9,17 @@
 - **How wary of the sender should it be?** Very: "5.1.1 User unknown, ask postmaster@…" is left
   unclassified, because that address could be the sender's. The words that hint at the sender are in
   src/diagnosis.stet, and a rules file can't remove them.
+- **Should a bare name be masked in a reply to someone else?** It isn't. If "user ann unknown" is
+  sent to bob, "ann" can't be told from a fixed word, and is printed and remembered, even if ann is
+  another recipient in the log. Masking every recipient's name everywhere would let a recipient
+  called "user" erase that word from all templates.
 
 ## Rules that must always hold
 1. Each message and recipient pair has one final outcome, however many retries it took, and is
-   counted once in each table of totals.
+   counted once in each table of totals. Two different pairs are never taken for one.
 2. A refusal of the sender is never counted as a bad address.
 3. Conflicting evidence leaves a template unclassified.
-4. Recipient addresses are masked in every printed example.
+4. Recipient addresses are masked in every printed example, and in every template, printed or saved.
 5. One customer's trouble is never called a provider-wide problem.
 6. A digest that left out some of the log says so.
 
@@ -35,8 +39,12 @@
 - A template isn't new if any of its wordings is covered by a known one.
 - A template's example is its earliest reply. Every address in it is masked, and so is the
   recipient's name alone. Domains, IPs and a person's name that isn't in the address are shown.
+- An `@` may be written as `%40`, `&#64;` or one of the other ways in src/privacy.stet. The
+  recipient's name is also masked straight after an escape, as in `%3Cann%3E`.
+- A log may give a recipient as `<ann@x.example>` or `Ann Lee <ann@x.example>`.
 - `ann+news@x.example` and `ann@x.example` are different recipients, but a reply to the first may
   spell it as the second.
 - The first ten bad rows are reported by file and line, without their contents, and the rest are
   counted. A run that left out bad rows still remembers its templates.
-- Bytes that aren't UTF-8, and control characters, are shown as U+FFFD.
+- Bytes that aren't UTF-8, and control characters, are shown as U+FFFD. Ids, recipients, customers
+  and providers that differ only there are still different.

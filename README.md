@@ -60,18 +60,39 @@ and a pair's retries may be spread over several logs.
 
 ## What's proved, and what's tested
 Proved, for every input:
-- A retry updates its own pair and no other. Swapping two attempts, or repeating one, doesn't change
-  the outcome. Recognizing which rows are the same pair is only tested.
-- Each total by cause, provider or customer counts every pair in its group exactly once. Naming,
-  ranking and printing the totals are only tested.
-- A reply is never classed as a bad address if a sign of the sender was found in it, and is
-  unclassified if signs of two causes were. Finding the signs is only tested, and a refusal of the
-  sender that's worded exactly like a bad address can't be told from one.
-- No example holds an `@`. Masking the whole address, and the recipient's name where it stands
-  alone, is only tested.
-- Trouble is called provider-wide only if at least two customers reach the threshold, and always if
-  there are several and all are affected. The cases between are only tested.
-- No file is written without `--remember`, or before the digest has been printed.
+- **Pairs.** Two attempts share a pair exactly when they have the same message id and recipient. An
+  attempt updates its own pair and no other, with its time, status and reply's verdict. Swapping two
+  attempts, or repeating one, doesn't change the outcome. Reading the id and the recipient from a
+  row, and passing each row on, are only tested.
+- **Totals.** Each total by cause, provider or customer counts every pair in its group exactly once.
+  Naming, ranking and printing the totals are only tested.
+- **Classifying.** A reply is never classed as a bad address if its words hold a policy code, a code
+  or a rule's phrase for a blocked sender, or one of the listed hints of the sender, or if it has an
+  address that was masked as `<address>`. It's unclassified if its status codes and phrases name two
+  causes. The proof starts from the words: unwrapping and splitting a reply, reading a code or the
+  rules file, and telling the recipient's address from another are only tested. So is the list of
+  hints, with a reply for each, and that a plain reply does get its cause. A refusal of the sender
+  that has none of these signs can't be told from a bad address.
+- **Masking.** Each `@` in a reply is masked, along with the run of letters, digits, `.-_+` and
+  non-ASCII characters before it. That goes for the other ways to write an `@` that are listed in
+  src/privacy.stet, such as `%40`. Templates are made only from masked replies. No example or
+  template holds an `@`, the printed lists of templates hold none unless a rule's phrase does, and
+  the text that's worked out for the known file holds none unless the file did. Masking a name with
+  other characters, or the recipient's name where it stands alone, is only tested, and so is the
+  list of ways to write an `@`.
+- **Whose problem.** Given each customer's counts, the findings are exactly those of the rule above,
+  with the right figures, and none is left out. So trouble is provider-wide only if at least two
+  customers reach the threshold, and is one customer's only if another is unaffected. Gathering the
+  counts for each provider and cause, and naming the customer, are only tested.
+- **Bad rows.** If a row is rejected, as CSV or as an attempt, the digest says INCOMPLETE. A run that
+  finishes exits with 1 exactly then. No digest is printed if reading a log failed. The number of
+  bad rows, and finding the next row after one, are only tested. Damage that leaves a valid log, as
+  when it's cut off between rows, can't be noticed.
+- **Files.** No file is written without `--remember`, or before the digest has been printed.
 
-Also tested: the totals against a slow model, reading damaged logs, learning templates, finding new
-ones, runs that share a `--known` file or crash while saving it, and a log of a million pairs.
+The proofs are about runs that don't panic. Overflow and indexes are checked at run time, and so is
+the rule that a recipient has a name, and no `@` in its domain.
+
+Also tested: the totals and whose problem against slow models, that changing the names in a log
+changes nothing that's printed or saved, reading damaged logs, learning templates, finding new ones,
+runs that share a `--known` file or crash while saving it, and a log of a million pairs.
