@@ -54,9 +54,11 @@ and a pair's retries may be spread over several logs.
   plain word becomes `<*>` once four replies that are otherwise alike differ there.
 - **Whose problem.** For one cause at one provider, a customer is *affected* if at least 5 of its
   pairs have that trouble, at a rate that reaches the threshold. It's *clear* if it has 20 pairs and
-  a lower rate. The rest are pooled, and judged as one. The trouble is *provider-wide* if several
-  customers have it and the affected outnumber the clear. Otherwise it's *one customer's* if that
-  one's rate is three times that of the unaffected, who have 20 pairs or more, and else *unclear*.
+  a lower rate. The rest are pooled, and judged as one. The trouble is *provider-wide* if two or more
+  customers reach the threshold, two of them or the pool are affected, and the affected outnumber
+  the clear. Otherwise each affected customer is listed. It's that *one customer's* trouble if its
+  rate is at least three times that of the unaffected, who have 20 pairs or more, and else it's
+  *unclear*. An affected pool is listed as unclear too.
 
 ## What's proved, and what's tested
 Proved, for every input:
@@ -78,16 +80,16 @@ Proved, for every input:
   src/privacy.stet, such as `%40`. Templates are made only from masked replies. No example or
   template holds an `@`, the printed lists of templates hold none unless a rule's phrase does, and
   the text that's worked out for the known file holds none unless the file did. Masking a name with
-  other characters, or the recipient's name where it stands alone, is only tested, and so is the
-  list of ways to write an `@`.
+  other characters, or the recipient's name where it stands alone, is only tested. So are the list
+  of ways to write an `@`, and that the rest of a reply is kept.
 - **Whose problem.** Given each customer's counts, the findings are exactly those of the rule above,
   with the right figures, and none is left out. So trouble is provider-wide only if at least two
   customers reach the threshold, and is one customer's only if another is unaffected. Gathering the
   counts for each provider and cause, and naming the customer, are only tested.
 - **Bad rows.** If a row is rejected, as CSV or as an attempt, the digest says INCOMPLETE. A run that
-  finishes exits with 1 exactly then. No digest is printed if reading a log failed. The number of
-  bad rows, and finding the next row after one, are only tested. Damage that leaves a valid log, as
-  when it's cut off between rows, can't be noticed.
+  doesn't fail exits with 1 exactly then. No digest is printed if reading a log failed. That each
+  line reaches the reader, the number of bad rows, and finding the next row after one, are only
+  tested. Damage that leaves a valid log, as when it's cut off between rows, can't be noticed.
 - **Files.** No file is written without `--remember`, or before the digest has been printed.
 
 The proofs are about runs that don't panic. Overflow and indexes are checked at run time, and so is
