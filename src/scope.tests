@@ -38,6 +38,11 @@ test "a clear pool votes against a provider-wide problem" {
   expect scopes(two_against_one + [(0, 10), (0, 10)]) == [:one_customer(0), :one_customer(1)]
 }
 
+test "two stale lists among a thousand small customers aren't the provider's problem" {
+  expect scopes([(5, 5), (5, 5)] + List.filled(1000, (0, 19)))
+    == [:one_customer(0), :one_customer(1)]
+}
+
 test "a little trouble is no finding" {
   expect scopes([]) == []
   expect scopes([(4, 4)]) == []
