@@ -71,6 +71,12 @@ pub fn findings(customers: [Tally], threshold: Percent) -> List<Finding> {
     customers.count(it => it.troubled > 0 and it.troubled * 100 >= it.pairs * threshold) >= 2
   }
 
+  // Nor is the trouble of a few, when the rest have none and outweigh them.
+  claim if customers.all(it => is_affected(it, threshold) or (it.troubled == 0 and it.pairs >= 0))
+      and customers.sum(it => weight_against_provider(it)) <= 0 {
+    not result.any(finding => finding.scope is :provider_wide(_))
+  }
+
   // Trouble that all of several customers have is never put down to one of them.
   claim if customers.size >= 2
       and customers.all(it => it.troubled >= 5 and it.troubled * 100 >= it.pairs * threshold) {
@@ -139,6 +145,12 @@ spec fn is_affected(tally: Tally, threshold: Percent) -> Bool {
 
 spec fn is_clear(tally: Tally, threshold: Percent) -> Bool {
   not is_over(tally, threshold) and tally.pairs >= 20
+}
+
+// Each untroubled pair speaks for the provider, however small its customer, but no customer weighs
+// more than 20 pairs.
+spec fn weight_against_provider(tally: Tally) -> Int {
+  if tally.troubled > 0 { 20 } else { -min(tally.pairs, 20) }
 }
 
 spec fn is_total_of(total: Tally, tallies: [Tally]) -> Bool {
