@@ -54,11 +54,12 @@ and a pair's retries may be spread over several logs.
   plain word becomes `<*>` once four replies that are otherwise alike differ there.
 - **Whose problem.** For one cause at one provider, a customer is *affected* if at least 5 of its
   pairs have that trouble, at a rate that reaches the threshold. It's *clear* if it has 20 pairs and
-  a lower rate. The rest are pooled, and judged as one. The trouble is *provider-wide* if two or more
-  customers reach the threshold, two of them or the pool are affected, and the affected outnumber
-  the clear. Otherwise each affected customer is listed. It's that *one customer's* trouble if its
-  rate is at least three times that of the unaffected, who have 20 pairs or more, and else it's
-  *unclear*. An affected pool is listed as unclear too.
+  a lower rate. The rest are pooled, and judged as one, but a clear pool counts as a clear customer
+  for each 20 of its pairs. The trouble is *provider-wide* if two or more customers reach the
+  threshold, two of them or the pool are affected, and the affected outnumber the clear. Otherwise
+  each affected customer is listed. It's that *one customer's* trouble if its rate is at least three
+  times that of the unaffected, who have 20 pairs or more, and else it's *unclear*. An affected pool
+  is listed as unclear too.
 
 ## What's proved, and what's tested
 Proved, for every input:

@@ -38,21 +38,24 @@ fn pool(customers: [Tally], threshold: Percent) -> Tally {
 }
 
 // Each customer has one vote, whatever its size, so a large one can't speak for the provider. The
-// pool of small ones has one vote too.
+// pool of small ones has one vote if it's affected. If it's clear, it has as many as the clear
+// customers that its pairs could make up.
 fn is_provider_wide(customers: [Tally], threshold: Percent) -> Bool {
   claim result == is_shared(customers, threshold)
 
-  pooled = pool(customers, threshold).standing(threshold)
+  small = pool(customers, threshold)
+  pooled = small.standing(threshold)
+  clear_in_pool = if pooled == :clear { small.pairs / min_pairs_to_be_clear } else { 0 }
   affected = customers.count(it => it.standing(threshold) == :affected)
   clear = customers.count(it => it.standing(threshold) == :clear)
   prove (pooled == :affected) == (pool_vote(customers, threshold) == 1)
-  prove (pooled == :clear) == (pool_vote(customers, threshold) == -1)
+  prove Int(pooled == :affected) - clear_in_pool == pool_vote(customers, threshold)
   prove affected == customers.count(it => is_affected(it, threshold))
   prove clear == customers.count(it => is_clear(it, threshold))
 
   customers.count(it => it.reaches(threshold)) >= 2
     and (affected >= 2 or pooled == :affected)
-    and affected + Int(pooled == :affected) > clear + Int(pooled == :clear)
+    and affected + Int(pooled == :affected) > clear + clear_in_pool
 }
 
 // A customer is given by its position.
@@ -101,7 +104,13 @@ pub fn findings(customers: [Tally], threshold: Percent) -> List<Finding> {
       }
   }
 
+  prove if customers.all(it => is_affected(it, threshold)) {
+    small_ones(customers, threshold).size == 0
+      and is_shared(customers, threshold) == (customers.size >= 2)
+  }
+
   if is_provider_wide(customers, threshold) {
+    proof weights_add_up(customers, threshold)
     over_threshold = customers.count(it => it.reaches(threshold))
     return [Finding { scope: :provider_wide(over_threshold), tally: sum(customers) }]
   }
@@ -153,6 +162,18 @@ spec fn weight_against_provider(tally: Tally) -> Int {
   if tally.troubled > 0 { 20 } else { -min(tally.pairs, 20) }
 }
 
+proof fn weights_add_up(customers: [Tally], threshold: Percent) {
+  claim if customers.all(it => is_affected(it, threshold) or (it.troubled == 0 and it.pairs >= 0)) {
+    small_ones(customers, threshold).sum(it => it.troubled) == 0
+      and customers.sum(it => weight_against_provider(it))
+        == 20 * customers.count(it => is_affected(it, threshold))
+          - 20 * customers.count(it => is_clear(it, threshold))
+          - small_ones(customers, threshold).sum(it => it.pairs)
+  }
+
+  if customers.size > 0 { weights_add_up(customers[..customers.size - 1], threshold) }
+}
+
 spec fn is_total_of(total: Tally, tallies: [Tally]) -> Bool {
   total.pairs == tallies.sum(it => it.pairs) and total.troubled == tallies.sum(it => it.troubled)
 }
@@ -161,14 +182,14 @@ spec fn small_ones(customers: [Tally], threshold: Percent) -> [Tally] {
   customers.filter(it => not is_affected(it, threshold) and not is_clear(it, threshold))
 }
 
-// This is 1 if the pool is affected, -1 if it's clear, and otherwise 0.
+// This is 1 if the pool is affected, -1 for each 20 pairs if it's clear, and otherwise 0.
 spec fn pool_vote(customers: [Tally], threshold: Percent) -> Int {
   pairs = small_ones(customers, threshold).sum(it => it.pairs)
   troubled = small_ones(customers, threshold).sum(it => it.troubled)
   if troubled > 0 and troubled * 100 >= pairs * threshold {
     Int(troubled >= 5)
   } else {
-    -Int(pairs >= 20)
+    -(max(pairs, 0) / 20)
   }
 }
 

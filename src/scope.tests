@@ -36,6 +36,10 @@ test "a clear pool votes against a provider-wide problem" {
   two_against_one: List<(Int, Int)> = [(50, 100), (50, 100), (0, 20)]
   expect scopes(two_against_one + [(0, 10), (0, 9)]) == [:provider_wide(2)]
   expect scopes(two_against_one + [(0, 10), (0, 10)]) == [:one_customer(0), :one_customer(1)]
+
+  two_and_a_pool: List<(Int, Int)> = [(50, 100), (50, 100), (0, 15), (0, 15)]
+  expect scopes(two_and_a_pool + [(0, 9)]) == [:provider_wide(2)]
+  expect scopes(two_and_a_pool + [(0, 10)]) == [:one_customer(0), :one_customer(1)]
 }
 
 test "two stale lists among a thousand small customers aren't the provider's problem" {
@@ -68,7 +72,7 @@ fn model_findings(customers: [Tally], threshold: Int) -> List<Finding> {
 
   pool_is_affected = vote_of(pooled, threshold) == "affected"
   votes_for = affected.size + Int(pool_is_affected)
-  votes_against = clear + Int(vote_of(pooled, threshold) == "clear")
+  votes_against = clear + Int(vote_of(pooled, threshold) == "clear") * (pooled.pairs / 20)
   if over >= 2 and (affected.size >= 2 or pool_is_affected) and votes_for > votes_against {
     return [Finding { scope: :provider_wide(over), tally: all }]
   }
