@@ -22,6 +22,17 @@ test "words that vary independently are learned" {
   expect templates_of(texts) == ["550 mail from <*> to <*> is held"]
 }
 
+test "a word is learned though other wordings have the same length and code" {
+  wordings: List<Text> = [
+    "554 Account <*> is on hold today",
+    "554 Customer <*> has sent too much",
+    "554 List <*> was closed by staff",
+    "554 Tenant <*> must call our desk",
+  ]
+  texts = wordings.flat_map(wording => names.map(name => wording.replace("<*>", name)))
+  expect templates_of(texts) == wordings
+}
+
 test "a template keeps its codes, and most of its words" {
   coded = ["5.0.0", "5.3.0", "5.4.0", "5.5.0"].map(code => "550 {code} not taken here today")
   short = names.map(name => "550 no {name}")
