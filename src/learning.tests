@@ -65,3 +65,29 @@ test "a template only masks words, and the order of the shapes doesn't matter" (
     }
   }
 }
+
+type Width = Int where 1 <= it <= 6
+
+test "four replies that differ in one word are never left apart, whatever is beside them" (
+  senders: Width,
+  wordings: Width,
+  missing: List<(Word, Word)>,
+) {
+  words = names + ["elm", "fir"]
+  form = each("550 FROM is HOW", "550 HOW FROM is HOWish and HOWer", "550 mail of FROM is HOW now")
+  var texts = List<Text>()
+  for sender in 0..senders {
+    for wording in 0..wordings {
+      if missing.any(((a, b)) => a == sender and b == wording) { continue }
+      texts.push(form.replace("FROM", words[sender]).replace("HOW", words[wording]))
+    }
+  }
+
+  var alike = Map<Text, Int>()
+  for text in templates_of(texts).filter(text => not text.contains("<*>")) {
+    parts = text.words().list()
+    for at in 0..parts.size { alike.increment("{parts[..at]} {parts[at + 1..]}") }
+  }
+
+  expect alike.all((_, count) => count < 4)
+}
