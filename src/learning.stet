@@ -45,8 +45,8 @@ fn find_merges(shapes: [Shape]) -> Map<Shape, Text> {
 
     // When two words vary independently, each of their values is in many shapes, and is only rare
     // beside the fixed words.
+    count_before = merges.size
     for max_uses in [min_variants - 1, family.size / min_variants] {
-      count_before = merges.size
       for text, variants in proposals(family, max_uses) {
         if variants.size < min_variants { continue }
         for at in variants {
@@ -56,6 +56,9 @@ fn find_merges(shapes: [Shape]) -> Map<Shape, Text> {
 
       if merges.size > count_before { break }
     }
+
+    // Among several wordings, a word that varies may be no rarer than the fixed ones.
+    if merges.size == count_before { merge_by_one_word(family, edit merges) }
   }
 
   merges
@@ -94,11 +97,64 @@ fn proposals(family: [Shape], max_uses: Int) -> Map<Text, List<Int>> {
       if uses[(position, word)] <= max_uses { word = wildcard }
     }
 
-    plain_words = words.count(word => not has_code(word))
-    if words.count(word => word == wildcard) * words_per_wildcard <= plain_words {
-      proposed.get_or_insert(words.join(" "), []).push(at)
-    }
+    if says_enough(words) { proposed.get_or_insert(words.join(" "), []).push(at) }
   }
 
   proposed
+}
+
+fn says_enough(words: [Str]) -> Bool {
+  plain_words = words.count(word => not has_code(word))
+  words.count(word => word == wildcard) * words_per_wildcard <= plain_words
+}
+
+// Masks the word of each shape that has the most variants, where all the other words are the same.
+fn merge_by_one_word(family: [Shape], edit merges: Map<Shape, Text>) {
+  claim if every _, text in old merges { not text.has('@') } {
+    every _, text in merges { not text.has('@') }
+  }
+
+  counts = variant_counts(family.map(shape => shape.text.words().list()))
+  for at, shape in family {
+    var words = shape.text.words().list(), best: Int? = none, most = min_variants - 1
+    for position, word in words {
+      if word != wildcard and counts[position][at] > most {
+        (best, most) = (position, counts[position][at])
+      }
+    }
+
+    varying = best else continue
+    words[varying] = wildcard
+    if says_enough(words) { merges[shape] = words.join(" ") }
+  }
+}
+
+// For each position and each row, how many rows are the same as that one at all other positions.
+// Numbering their starts and ends keeps the work in proportion to the words, however long a row is.
+fn variant_counts(take rows: List<List<Str>>) -> List<List<Int>> {
+  size = rows[0].size
+  starts = start_numbers(rows)
+  for edit row in rows { row.reverse() }
+  ends = start_numbers(rows)
+  List.filled_by(size, position => {
+    rests = List.filled_by(rows.size, at => (starts[position][at], ends[size - 1 - position][at]))
+    var uses = Map<(Int, Int), Int>()
+    for rest in rests { uses.increment(rest) }
+    rests.map(rest => uses[rest])
+  })
+}
+
+// In list n, two rows have the same number exactly when their first n words are the same.
+fn start_numbers(rows: [List<Str>]) -> List<List<Int>> {
+  var numbers: List<List<Int>> = [List.filled(rows.size, 0)]
+  for position in 0..rows[0].size {
+    var seen = Map<(Int, Text), ()>()
+    next = List.filled_by(rows.size, at => {
+      seen.position_or_insert((numbers[position][at], rows[at][position]), ())
+    })
+
+    numbers.push(next)
+  }
+
+  numbers
 }
