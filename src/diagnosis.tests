@@ -65,6 +65,9 @@ test "a refusal of the sender that's dressed as a bad address is left unclassifi
     "450 4.7.1 Unknown user",
     "550 5.1.1 Your IP is listed",
     "550 5.1.1 Absender unbekannt",
+    "550 5.1.1 RESOLVER.ADR.InvalidSender",
+    "550 5.1.1 Absenderadresse unbekannt",
+    `550 User unknown\nSender verify failed`,
   )
   expect diagnosis_of(reply).verdict == :conflicting
 }
