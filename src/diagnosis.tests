@@ -189,3 +189,11 @@ test "whatever else a reply says, a word about the sender rules out a bad addres
 ) {
   expect cause_of("550 5.1.1 {before} sender {after}") != :bad_address
 }
+
+test "a word for the sender or for a block rules out a bad address, whatever it's joined to" (
+  before: Text,
+  after: Text,
+) {
+  word = each("Sender", "Afzender", "Originator", "Blocked", "Blacklist", "Spamhaus")
+  expect cause_of("550 5.1.1 {before}{word}{after}") != :bad_address
+}
