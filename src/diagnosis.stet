@@ -11,13 +11,17 @@ import ./rules { Rules }
 // aren't in the team's rules, so that no edit there can lose them. Many servers can't send an
 // accent, or send it in Latin-1, which reads as U+FFFD.
 const sender_hints: List<Text> = [
-  "sender", "senders", "originator", "mail from", "from address", "from header", "envelope from",
-  "return path", "reverse path", "absender", "afzender", "expéditeur", "expediteur", "exp�diteur",
-  "mittente", "remetente", "remitente", "your ip", "your domain", "your server", "your host",
-  "sending ip", "sending domain", "client host", "helo", "ehlo", "ptr", "rdns", "reverse dns",
-  "spf", "dkim", "dmarc", "unauthenticated", "reputation", "blocked", "banned", "block list",
-  "blocklist", "blocklisted", "black list", "blacklist", "blacklisted", "denylist", "denylisted",
-  "is listed", "rbl", "dnsbl", "spamhaus", "spam", "unsolicited", "relaying", "relay access",
+  "mail from", "from address", "from header", "envelope from", "return path", "reverse path",
+  "exp�diteur", "mittente", "remetente", "remitente", "your ip", "your domain", "your server",
+  "your host", "sending ip", "sending domain", "client host", "helo", "ehlo", "ptr", "rdns",
+  "reverse dns", "spf", "dkim", "dmarc", "banned", "block list", "black list", "is listed", "rbl",
+  "dnsbl", "spam", "relaying", "relay access",
+]
+
+// These count inside a longer word too, as in "InvalidSender" or "Absenderadresse".
+const sender_stems: List<Text> = [
+  "sender", "originator", "afzender", "expéditeur", "expediteur", "unauthenticated", "reputation",
+  "blocked", "blocklist", "blacklist", "denylist", "spamhaus", "unsolicited",
 ]
 
 // The type carries the claim, since a proof can't see how a constant was made.
@@ -69,8 +73,9 @@ spec fn gives(words: [Str], rules: Rules, sign: Sign) -> Bool {
     or any phrase: Text { rules.phrases.has(phrase, sign) and mentions(words, phrase) }
 }
 
-spec fn hints_at_sender(words: [Str]) -> Bool {
-  any hint in sender_hints { mentions(words, hint) }
+spec fn hints_at_sender(plain: Str) -> Bool {
+  (any hint in sender_hints { mentions(plain.words().list(), hint) })
+    or any stem in sender_stems { plain.contains(stem) }
 }
 
 pub fn diagnose(reply: Str, recipient: Recipient, rules: Rules) -> Diagnosis {
@@ -78,7 +83,7 @@ pub fn diagnose(reply: Str, recipient: Recipient, rules: Rules) -> Diagnosis {
   spec words = plain_words(text).words().list()
 
   // A reply with any sign of the sender is never a bad address.
-  claim if hints_at_sender(words)
+  claim if hints_at_sender(plain_words(text))
       or text.contains(privacy.address_mask)
       or gives(words, rules, :about_sender)
       or gives(words, rules, :cause(:blocked_sender)) {
@@ -109,7 +114,7 @@ fn find_clues(text: Str, rules: Rules) -> List<Clue> {
     if gives(all_words, rules, sign) { has_sign(result, sign) }
   }
 
-  claim if hints_at_sender(all_words) or text.contains(privacy.address_mask) {
+  claim if hints_at_sender(plain_words(text)) or text.contains(privacy.address_mask) {
     has_sign(result, :about_sender)
   }
 
@@ -118,6 +123,11 @@ fn find_clues(text: Str, rules: Rules) -> List<Clue> {
   var clues = status_clues(words)
   rules.phrases.find(words, edit clues)
   sender_phrases.phrases.find(words, edit clues)
+  for stem in sender_stems {
+    if plain.contains(stem) {
+      clues.push(Clue { sign: :about_sender, source: "\"{stem}\"" })
+    }
+  }
 
   // An address that isn't the recipient's may be the sender's.
   if text.contains(privacy.address_mask) {

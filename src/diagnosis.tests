@@ -140,7 +140,8 @@ test "each way to speak of the sender rules out a bad address, with no help from
 
 test "every hint of the sender has a wording above" {
   found = sender_wordings.flat_map(wording => diagnosis_of(wording, rules: no_rules).clues)
-  expect found.map(clue => copy clue.source) == sender_hints.map(hint => "\"{hint}\"")
+  expect Set.of(found.map(clue => copy clue.source))
+    == Set.of((sender_hints + sender_stems).map(hint => "\"{hint}\""))
 }
 
 test "every code for a policy or for the sender's address rules out a bad address" {
