@@ -127,6 +127,23 @@ const sender_wordings: List<Text> = [
   "Unsolicited mail",
   "Relaying denied",
   "Relay access denied",
+  "Relay not permitted",
+  "Relay denied",
+  "Unable to relay",
+  "From: domain not found",
+  "Bad MAILFROM",
+  "Your address is unknown",
+  "Your email address is not valid",
+  "Not from your network",
+  "Your mail server is unknown",
+  "Bad sending address",
+  "Authentication required",
+  "Nieznany adres nadawcy",
+  "Отправитель не найден",
+  "发件人不存在",
+  "寄件者不存在",
+  "送信者が不明です",
+  "差出人が不明です",
 ]
 
 const no_rules = Rules.parse("")

@@ -22,7 +22,20 @@ test "other addresses are masked too, since one may be an alias of the recipient
 }
 
 test "each way to write an @ makes an address" {
-  at = each("@", "%40", "%2540", "&#64;", "&#064;", "&#x40;", "&commat;", `\u0040`, "＠", "﹫")
+  at = each(
+    "@",
+    "%40",
+    "%2540",
+    "&#64;",
+    "&#064;",
+    "&#x40;",
+    "&commat;",
+    `\u0040`,
+    "＠",
+    "﹫",
+    "[at]",
+    "(at)",
+  )
   expect hide("to ann{at}x.example from news{at}y.example") == "to <recipient> from <address>"
 }
 
