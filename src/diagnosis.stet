@@ -11,17 +11,61 @@ import ./rules { Rules }
 // aren't in the team's rules, so that no edit there can lose them. Many servers can't send an
 // accent, or send it in Latin-1, which reads as U+FFFD.
 const sender_hints: List<Text> = [
-  "mail from", "from address", "from header", "envelope from", "return path", "reverse path",
-  "exp�diteur", "mittente", "remetente", "remitente", "your ip", "your domain", "your server",
-  "your host", "sending ip", "sending domain", "client host", "helo", "ehlo", "ptr", "rdns",
-  "reverse dns", "spf", "dkim", "dmarc", "banned", "block list", "black list", "is listed", "rbl",
-  "dnsbl", "spam", "relaying", "relay access",
+  "mail from",
+  "from address",
+  "from domain",
+  "from header",
+  "envelope from",
+  "return path",
+  "reverse path",
+  "exp�diteur",
+  "mittente",
+  "remetente",
+  "remitente",
+  "发件人",
+  "寄件者",
+  "送信者",
+  "差出人",
+  "your address",
+  "your email address",
+  "your ip",
+  "your network",
+  "your domain",
+  "your server",
+  "your mail server",
+  "your host",
+  "sending address",
+  "sending ip",
+  "sending domain",
+  "client host",
+  "helo",
+  "ehlo",
+  "ptr",
+  "rdns",
+  "reverse dns",
+  "spf",
+  "dkim",
+  "dmarc",
+  "authentication required",
+  "banned",
+  "block list",
+  "black list",
+  "is listed",
+  "rbl",
+  "dnsbl",
+  "spam",
+  "relaying",
+  "relay access",
+  "relay denied",
+  "relay not",
+  "unable to relay",
 ]
 
 // These count inside a longer word too, as in "InvalidSender" or "Absenderadresse".
 const sender_stems: List<Text> = [
-  "sender", "originator", "afzender", "expéditeur", "expediteur", "unauthenticated", "reputation",
-  "blocked", "blocklist", "blacklist", "denylist", "spamhaus", "unsolicited",
+  "sender", "originator", "mailfrom", "afzender", "expéditeur", "expediteur", "nadawc",
+  "отправител", "unauthenticated", "reputation", "blocked", "blocklist", "blacklist", "denylist",
+  "spamhaus", "unsolicited",
 ]
 
 // The type carries the claim, since a proof can't see how a constant was made.

@@ -23,6 +23,8 @@ const at_signs: List<Text> = [
   `\u0040`,
   "＠",
   "﹫",
+  "[at]",
+  "(at)",
 ]
 
 const name_ends = ascii_set(" \t\r\n<>()[],;:")
