@@ -193,6 +193,18 @@ test "the recipient's address neither adds evidence nor hides any" {
   expect cause_of("550 <ann@x.example>... Unknown client, go away") == :unclassified
 }
 
+test "a label with the recipient's address changes no evidence, whatever the rules are" {
+  wording = each("unknown", "not found", "address rejected", "is full", "5.1.1 is full")
+  rules = Rules.parse("{each("bad_address", "slowdown")}: {each("", "recipient")} {wording}")
+  label = "{each("<ann@x.example>", "ANN@x.example")}{each(":", "...")}"
+  expect diagnosis_of("550 {label} {wording}", rules: rules).clues
+    == diagnosis_of("550 {wording}", rules: rules).clues
+}
+
+test "inside a sentence, the recipient's address stands for the word" {
+  expect cause_of("550 <ann@x.example> does not exist") == :bad_address
+}
+
 test "an example is one line that's safe for a terminal" {
   expect diagnosis_of("550-ann@x.example\r\n550 \u{1b}[2J ann").example.text
     == "550 <recipient> \u{fffd}[2J <recipient>"
