@@ -107,6 +107,13 @@ fn printable(recipient: Recipient) -> Recipient {
   }
 }
 
+// The recipient's mask reads as the word "recipient", which suits "<recipient> not found". But in
+// "<recipient>: Unknown error" it's only a label, and no part of what's said.
+fn evidence_words(text: Str) -> Text {
+  mask = privacy.recipient_mask
+  plain_words(text.replace("{mask}:", " ").replace("{mask}...", " "))
+}
+
 spec fn has_code(words: [Str], sign: Sign) -> Bool {
   any word in words { StatusCode.parse(word) is some(code) and code.sign() == sign }
 }
@@ -124,10 +131,10 @@ spec fn hints_at_sender(plain: Str) -> Bool {
 
 pub fn diagnose(reply: Str, recipient: Recipient, rules: Rules) -> Diagnosis {
   spec text = redact(reply, printable(recipient)).text
-  spec words = plain_words(text).words().list()
+  spec words = evidence_words(text).words().list()
 
   // A reply with any sign of the sender is never a bad address.
-  claim if hints_at_sender(plain_words(text))
+  claim if hints_at_sender(evidence_words(text))
       or text.contains(privacy.address_mask)
       or gives(words, rules, :about_sender)
       or gives(words, rules, :cause(:blocked_sender)) {
@@ -153,16 +160,16 @@ pub fn diagnose(reply: Str, recipient: Recipient, rules: Rules) -> Diagnosis {
 }
 
 fn find_clues(text: Str, rules: Rules) -> List<Clue> {
-  spec all_words = plain_words(text).words().list()
+  spec all_words = evidence_words(text).words().list()
   claim every sign: Sign {
     if gives(all_words, rules, sign) { has_sign(result, sign) }
   }
 
-  claim if hints_at_sender(plain_words(text)) or text.contains(privacy.address_mask) {
+  claim if hints_at_sender(evidence_words(text)) or text.contains(privacy.address_mask) {
     has_sign(result, :about_sender)
   }
 
-  plain = plain_words(text)
+  plain = evidence_words(text)
   words = plain.words().list()
   var clues = status_clues(words)
   rules.phrases.find(words, edit clues)
