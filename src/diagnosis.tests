@@ -185,6 +185,11 @@ test "a vague reply has no evidence" {
   expect diagnosis_of(reply).verdict == :no_evidence
 }
 
+test "a section of an RFC isn't a status code" {
+  expect cause_of("550 Access denied - Invalid name (See RFC2821 4.1.3)") == :unclassified
+  expect cause_of("550 5.7.1 Bad HELO, see RFC 5321 section 4.1.1") == :blocked_sender
+}
+
 test "the recipient's address neither adds evidence nor hides any" {
   expect cause_of("550 5.1.1 <spam@blacklist.example>", "spam@blacklist.example") == :bad_address
   expect cause_of("550 5.1.1 Sender unknown", "sender@x.example") == :unclassified
