@@ -190,6 +190,19 @@ test "a section of an RFC isn't a status code" {
   expect cause_of("550 5.7.1 Bad HELO, see RFC 5321 section 4.1.1") == :blocked_sender
 }
 
+test "citing any section of SMTP's chapter 4 changes no evidence" {
+  reply = each("550 Refused", "550 5.7.1 Refused", "452 4.2.2 Refused", "No, by RFC 822 (#5.1.3)")
+  citation = each("RFC5321", "RFC 5321,", "rfc-2821 §", "Section", "rfc5321#section-")
+  for subject in 1..=5 {
+    for detail in 1..=5 {
+      expect diagnosis_of("{reply} ({citation} 4.{subject}.{detail})").clues
+        == diagnosis_of(reply).clues
+    }
+  }
+
+  expect diagnosis_of(reply).clues.is_empty() == (reply == "550 Refused")
+}
+
 test "the recipient's address neither adds evidence nor hides any" {
   expect cause_of("550 5.1.1 <spam@blacklist.example>", "spam@blacklist.example") == :bad_address
   expect cause_of("550 5.1.1 Sender unknown", "sender@x.example") == :unclassified
