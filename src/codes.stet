@@ -47,6 +47,23 @@ pub fn status_clue(word: Str) -> Clue? {
   Clue { sign: try (try StatusCode.parse(word)).sign(), source: word }
 }
 
+// Servers cite SMTP's own chapter 4, as in "see RFC 5321 4.1.3", and its sections look like codes.
+pub fn is_cited_section(word: Str, before: [Str]) -> Bool {
+  // No code that's about the sender is ever taken for one.
+  claim if result and StatusCode.parse(word) is some(code) {
+    code.sign() != :about_sender and code.sign() != :cause(:blocked_sender)
+  }
+
+  code = StatusCode.parse(word) else return false
+  code.class == 4 and code.subject <= 5 and code.detail <= 5 and ends_with_citation(before)
+}
+
+fn ends_with_citation(words: [Str]) -> Bool {
+  last = words.last() else return false
+  is_number = last.trim_prefix("rfc").parse_digits(10) is not none
+  last == "section" or (is_number and (last.starts_with("rfc") or words.last_items(2)[0] == "rfc"))
+}
+
 // A three-digit code starts a reply, or follows a preamble such as "host mx.example said:".
 pub fn is_reply_code(word: Str, previous: Str?) -> Bool {
   is_refusal_number(word)

@@ -115,7 +115,11 @@ fn evidence_words(text: Str) -> Text {
 }
 
 spec fn has_code(words: [Str], sign: Sign) -> Bool {
-  any word in words { StatusCode.parse(word) is some(code) and code.sign() == sign }
+  any at, word in words {
+    StatusCode.parse(word) is some(code)
+      and code.sign() == sign
+      and not codes.is_cited_section(word, words[..at])
+  }
 }
 
 // Whether a status code or one of the team's phrases gives this sign, anywhere in the words.
@@ -197,8 +201,9 @@ fn status_clues(words: [Str]) -> List<Clue> {
   claim every sign: Sign { has_sign(result, sign) == has_code(words, sign) }
 
   var clues = List<Clue>()
-  for word in words {
-    if codes.status_clue(word) is some(clue) { clues.push_unique(clue) }
+  for at, word in words {
+    clue = codes.status_clue(word) else continue
+    if not codes.is_cited_section(word, words[..at]) { clues.push_unique(clue) }
   }
 
   clues
