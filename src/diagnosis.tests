@@ -40,6 +40,7 @@ test "slowdowns" {
     "421 4.7.0 [TSS04] Messages from 192.0.2.1 temporarily deferred due to unexpected volume",
     "450 4.2.0 <ann@x.example>: Recipient address rejected: Greylisted",
     "host mx.x.example said: 421 Try again later",
+    "smtp;421 Try again later",
   )
   expect cause_of(reply) == :slowdown
 }
