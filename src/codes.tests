@@ -50,3 +50,9 @@ test "other numbers and other codes are kept" {
   reply = each("over 500 a day, or 500", "550 5.1.1 then 554 5.7.1", "")
   expect unwrap_lines(reply) == reply
 }
+
+test "any reply reads the same with or without a space after smtp;" (first: Text, second: Text) {
+  code = each(421, 550)
+  reply = each("{code} {first}", "{code}-{first}\n{code} {second}")
+  expect unwrap_lines("smtp;{reply}") == unwrap_lines("smtp; {reply}")
+}
