@@ -90,7 +90,16 @@ pub fn unwrap_lines(reply: Str) -> Text {
   var words = List<Str>(), first_code: Str? = none, status_code: Str? = none
   for spaced in reply.words() {
     var word = spaced
-    (head, tail) = spaced.cut('-')
+
+    // A bounce report may put no space before the code, as in "smtp;550".
+    if first_code is none
+        and spaced.cut(';') is (preamble, some(rest))
+        and is_refusal_number(rest.cut('-').0) {
+      words.push(spaced[..preamble.size + 1])
+      word = rest
+    }
+
+    (head, tail) = word.cut('-')
     if first_code is none and is_reply_code(head, words.last()) {
       first_code = head
       words.push(head)
