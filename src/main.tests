@@ -213,6 +213,14 @@ test "a template isn't new just because a run has more or fewer of its variants"
   })
 }
 
+test "a template isn't new just because its recipient's name is one of its words" with scenarios {
+  with_tool(() => {
+    log = bounces(["550 No such user here"])
+    expect new_templates("--known seen --remember", log) == ["550 No such user here"]
+    expect new_templates("--known seen", log.replace("ann@", "user@")) == ["none"]
+  })
+}
+
 test "a wrong --known is refused, and left alone" with scenarios {
   with_tool(() => {
     expect run_command("--known log.csv --remember log.csv")
