@@ -4,14 +4,14 @@ import ./rules { Rules }
 const default_rules = Rules.default()
 
 // Each refusal is a recipient's name and a reply. They're a second apart, and each is its own pair.
-fn templates_of(refusals: [(Str, Str)]) -> List<Template> {
+fn templates_of(refusals: [(Str, Str)], known: Known = Known.empty()) -> List<Template> {
   var catalog = Catalog.new(), blamed = Map<ShapeId, Int>()
   for second, (name, reply) in refusals {
     found = diagnosis.diagnose(reply, Recipient { name, domain: "x.example" }, default_rules)
     blamed.increment(catalog.add(found, Moment.from_seconds(second)))
   }
 
-  catalog.templates(blamed, Known.empty())
+  catalog.templates(blamed, known)
 }
 
 fn summary(refusals: [(Str, Str)]) -> List<Text> {
@@ -63,4 +63,15 @@ test "one recipient's name isn't put back in a template that others share" {
     ("ann", "550 ann is gone"),
     ("bob", "550 mail is gone"),
   ]) == ["2 unclassified: 550 <recipient> is gone", "1 unclassified: 550 mail is gone"]
+}
+
+test "a known reply is never new, and another one is, whoever they're sent to" {
+  reply = "550 5.1.1 No such user at mail.x.example[192.0.2.1], see https://x.example/info"
+  var known = Known.empty()
+  known.add(templates_of([("ann", reply)])[0].text)
+  for name in reply.split_in(ascii_set(" .,:/[]")) {
+    if name.is_empty() { continue }
+    expect not templates_of([(name, reply)], known)[0].is_new
+    expect templates_of([(name, "{reply} now")], known)[0].is_new
+  }
 }
