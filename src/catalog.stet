@@ -52,7 +52,7 @@ pub fn Catalog.templates(self, blamed: Map<ShapeId, Int>, known: Known) -> List<
   shapes = @shapes.map((shape, sightings) => @usual_shape(shape, sightings))
   var templates = Map<Shape, Template>()
   for position, general in learning.generalize(shapes) {
-    Sightings { refusals, earliest, .. } = @shapes.value_at(position)
+    Sightings { refusals, earliest, with_name } = @shapes.value_at(position)
     edit template = templates.get_or_insert_by(general, () => {
       Template {
         text: general.text,
@@ -68,6 +68,7 @@ pub fn Catalog.templates(self, blamed: Map<ShapeId, Int>, known: Known) -> List<
     template.pairs += blamed.get(ShapeId(u32(position))) else 0
     template.earliest.keep_earlier(earliest.at, earliest.reply, earliest.clues)
     if known.covers(shapes[position].text) { template.is_new = false }
+    if with_name is some(usual) and known.covers(usual.text) { template.is_new = false }
   }
 
   templates.values()
