@@ -67,6 +67,16 @@ test "a pair's retries count once, even across logs" with scenarios {
   })
 }
 
+test "a comment or an address's type is no part of the recipient" with scenarios {
+  with_tool(() => {
+    cell = each("ann@x.example (Ann Lee)", "rfc822;ann@x.example")
+    deferral = "2027-01-07T08:00:00Z,m1,{cell},acme,deferred,421 ann is busy\n"
+    output = run_command("", input: header + deferral + delivery).stdout
+    expect not output.contains("ann")
+    expect output.contains("2 attempts for 1 message and recipient pair\n")
+  })
+}
+
 test "pairs that differ only in bytes that aren't UTF-8 stay apart" with scenarios {
   with_tool(() => {
     log = header
