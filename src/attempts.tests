@@ -34,6 +34,13 @@ test "a message's id and a recipient are read whole, so no two pairs become one"
   expect rows_of(header + row) == ["<M{part}@mx.example> x{part}  bounced 550 no"]
 }
 
+test "a recipient is the same in each form that a log may give it" {
+  name = each("ann", "a+b", `"a (b)"`, `"a<b"`, `"a;b"`, "rfc822")
+  address = each("{name}@x.example", "<{name}@x.example>", "< {name}@x.example >")
+  cell = "{each("", "rfc822;", "RFC822; ")}{address}{each("", " (Ann Lee)", " (ann@y.example)")}"
+  expect Recipient.parse(cell) == Recipient { name, domain: "x.example" }
+}
+
 table Damage | cell: Str    | damaged: Str | reason: Str {
   time       | "T09:00:00Z" | ""           | "the time isn't like 2027-01-07T09:30:00Z"
   message    | "m1"         | " "          | "the message_id is blank"
