@@ -31,10 +31,22 @@ pub data BadHeader { reason: Text }
 pub type Row = attempt(Attempt) | bad(BadRow)
 
 pub fn Recipient.parse(text: Str) -> Recipient? {
-  address = unicode.lower_simple(without_brackets(text.trim()))
+  lower = unicode.lower_simple(text.trim())
+
+  // A bounce report puts the address's type before it.
+  address = without_brackets(without_comment(lower.trim_prefix("rfc822;")).trim()).trim()
   (name, some(domain)) = address.cut_last('@') else return none
   if name.is_empty() or domain.is_empty() { return none }
   Recipient { name, domain }
+}
+
+// A log may write `ann@x.example (Ann Lee)`.
+fn without_comment(text: Str) -> Str {
+  if text.ends_with(")") and text.cut_last('(') is (before, some(_)) and before.has('@') {
+    return before
+  }
+
+  text
 }
 
 // A log may write `<ann@x.example>`, or `Ann Lee <ann@x.example>`. A quoted name may hold a
