@@ -208,6 +208,8 @@ test "the recipient's address neither adds evidence nor hides any" {
   expect cause_of("550 5.1.1 <spam@blacklist.example>", "spam@blacklist.example") == :bad_address
   expect cause_of("550 5.1.1 Sender unknown", "sender@x.example") == :unclassified
   expect cause_of("552 mailbox full", "full@x.example") == :full_mailbox
+  expect cause_of("552 5.2.2 ann@x.example—user unknown") == :unclassified
+  expect cause_of("550 5.1.1 ann@x.example不存在") == :bad_address
   expect cause_of("451 4.3.0 <ann@x.example>: Unknown error, try later") == :unclassified
   expect cause_of("550 <ann@x.example>... Unknown client, go away") == :unclassified
 }
