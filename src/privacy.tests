@@ -82,3 +82,11 @@ test "any reply to any recipient can be masked" (reply: Text, recipient: Recipie
   echo = "{reply}{recipient.name}@{recipient.domain}{reply} {recipient.name}"
   expect not hide_addresses(echo, recipient).hide_name(recipient).text.has('@')
 }
+
+test "whatever follows an address and a mark or an unspaced script is kept" (text: Text) {
+  rest = each(" ", ":", "—", "”", "»", "\u{a0}", "：", "不", "は")
+    + with_plain_at_signs(text).replace("@", " ")
+  recipient = Recipient { name: "ann", domain: "bücher.example" }
+  expect hide_addresses("ann@bücher.example{rest}", recipient).text == "<recipient>{rest}"
+  expect hide_addresses("bob@пример.рф{rest}", recipient).text == "<address>{rest}"
+}
