@@ -136,11 +136,15 @@ fn find_name(before: Str, domain: Str, recipient: Recipient) -> (Int, Bool) {
 }
 
 fn domain_size(text: Str) -> Int {
-  var size = 0
-  for at, byte in text.bytes {
-    if is_word_byte(byte) or byte is '-' | '_' {
-      size = at + 1
-    } else if byte != '.' or size < at {
+  var size = 0, previous = '.'
+  for (at, char) in unicode.char_indices(text) {
+    // A label may be in Chinese, but Chinese straight after another script is the sentence going
+    // on.
+    is_letter = joins_words(char) or (unicode.is_letter(char) and not joins_words(previous))
+    previous = char
+    if is_letter or char is '-' | '_' | '\u{fffd}' {
+      size = at + char.utf8_size()
+    } else if char != '.' or size < at {
       break
     }
   }
@@ -225,9 +229,9 @@ fn start_of_suffix(text: Str, suffix: Str) -> Int? {
   rest.size
 }
 
-fn is_word_byte(byte: u8) -> Bool { byte.is_letter() or byte.is_digit() or byte >= 0x80 }
-
-fn continues_name(byte: u8) -> Bool { is_word_byte(byte) or byte is '.' | '-' | '_' | '+' }
+fn continues_name(byte: u8) -> Bool {
+  byte.is_letter() or byte.is_digit() or byte >= 0x80 or byte is '.' | '-' | '_' | '+'
+}
 
 fn joins_words(char: Char) -> Bool {
   char.is_digit() or (unicode.is_letter(char) and not phrases.is_unspaced(char))

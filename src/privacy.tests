@@ -9,6 +9,7 @@ test "the recipient's address is masked, however it's written" {
   expect hide("to='ann@x.example'.") == "to='<recipient>'."
   expect hide("https://x.example/?to=ann%40x.example&a") == "https://x.example/?to=<recipient>&a"
   expect hide("<ann@x.example>", "ann+news@x.example") == "<recipient>"
+  expect hide("no ann@例え.jp", "ann@例え.jp") == "no <recipient>"
   expect hide("no JOSÉ@X.example", "josé@x.example") == "no <recipient>"
   expect hide(`no "a b"@x.example here`, `"a b"@x.example`) == "no <recipient> here"
 }
