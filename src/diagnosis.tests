@@ -236,6 +236,19 @@ test "a recipient with a control character is still masked" {
     == "550 <recipient> unknown"
 }
 
+test "an odd recipient is masked whole, and known as the recipient" {
+  (address, echo) = each(
+    (`"zq vk@c"@x.example`, `<"zq vk@c"@x.example>`),
+    ("550-zq@x.example", "550-zq"),
+    (`"zq  vk"@x.example`, "zq  vk"),
+    ("zq@gmail,com", "<zq@gmail,com>"),
+    ("zq@@gmail.com", "<zq@@gmail.com>"),
+  )
+  found = diagnosis_of("550 5.1.3 {echo} is wrong", address)
+  expect found.example.text == "550 5.1.3 <recipient> is wrong"
+  expect found.verdict == :classified(:bad_address)
+}
+
 test "whatever else a reply says, a word about the sender rules out a bad address" (
   before: Text,
   after: Text,
