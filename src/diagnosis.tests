@@ -249,6 +249,22 @@ test "an odd recipient is masked whole, and known as the recipient" {
   expect found.verdict == :classified(:bad_address)
 }
 
+const typos: List<Text> = ["zq", "É", " ", "  ", "\t", "@", ",", ".", ";", "+", "'", "-"]
+
+type Typo = Int where 0 <= it < 12
+type Typos = List<Typo> where it.size <= 4
+
+test "however a recipient is mistyped, its echo is one mask" (in_name: Typos, in_domain: Typos) {
+  quote = each("", "\"")
+  name = "{quote}{each("", "550-")}zq{in_name.map(at => typos[at]).join("")}vk{quote}"
+  domain = "x{in_domain.map(at => typos[at]).join("").replace("@", "")}example{each("", ".")}"
+  for echo in [name, "{name}@{domain}", "<{name}@{domain}>"] {
+    found = diagnosis_of("550 5.1.3 {echo} is wrong", "{name}@{domain}")
+    expect found.example.text == "550 5.1.3 <recipient> is wrong"
+    expect found.verdict == :classified(:bad_address)
+  }
+}
+
 test "whatever else a reply says, a word about the sender rules out a bad address" (
   before: Text,
   after: Text,
