@@ -84,6 +84,10 @@ fn is_refusal_number(word: Str) -> Bool {
   word.size == 3 and word.parse_digits(10) is some(number) and 400 <= number <= 599
 }
 
+pub fn without_code(word: Str) -> Str {
+  if word.cut('-') is (head, some(tail)) and is_refusal_number(head) { tail } else { word }
+}
+
 // Puts a reply on one line. Each line of a long reply repeats its codes, often in the middle of a
 // phrase, so only the first of each is kept.
 pub fn unwrap_lines(reply: Str) -> Text {

@@ -101,10 +101,13 @@ fn redact(reply: Str, recipient: Recipient) -> Redacted {
 
 // The recipient as `redact` would spell it in a reply.
 fn printable(recipient: Recipient) -> Recipient {
-  Recipient {
-    name: printf.replace_control_chars(recipient.name),
-    domain: printf.replace_control_chars(recipient.domain),
-  }
+  Recipient { name: respelled(recipient.name), domain: respelled(recipient.domain) }
+}
+
+// The brackets keep a space at either end, as in the name of "ann @x.example".
+fn respelled(text: Str) -> Text {
+  spaced = "<{text}>".words().list().join(" ")
+  printf.replace_control_chars(spaced[1..spaced.size - 1])
 }
 
 // The recipient's mask reads as the word "recipient", which suits "<recipient> not found". But in

@@ -3,6 +3,7 @@ part proofs/privacy
 
 import unicode
 import ./attempts { Recipient }
+import ./codes
 import ./phrases
 
 pub const recipient_mask = "<recipient>"
@@ -101,27 +102,31 @@ fn next_address(text: Str, from: Size, recipient: Recipient) -> Address? {
   claim if result is some(address) { part_of(text, address.start, address.end).has('@') }
 
   (before, some(tail)) = text[from..].cut('@') else return none
-  domain = tail.first_bytes(domain_size(tail))
-  (name_start, is_recipient) = find_name(before, domain, recipient)
+  (name_start, tail_size, is_recipient) = find_extent(before, tail, recipient)
   start = from + name_start
-  end = from + before.size + 1 + domain.size
+  end = from + before.size + 1 + tail_size
 
   // A mask has brackets of its own, so it takes the place of those around the address.
   brackets = Int(start > from and text[start - 1] == '<' and text.get(end) == '>')
   Address { start: start - brackets, end: end + brackets, is_recipient }
 }
 
-// Returns where the address that ends with `before`, an @ and `domain` starts, and whether it's the
-// recipient's.
-fn find_name(before: Str, domain: Str, recipient: Recipient) -> (Int, Bool) {
+// For the address around an @, returns where it starts in `before`, how much of `tail` it takes,
+// and whether it's the recipient's.
+fn find_extent(before: Str, tail: Str, recipient: Recipient) -> (Int, Int, Bool) {
   claim 0 <= result.0 <= before.size
     and (result.0 == 0 or not is_usual_in_names(before[result.0 - 1]))
+  claim 0 <= result.1 <= tail.size
 
+  // A bad address is often mistyped, so the recipient's is found by its spelling, and not its form.
   var start = before.size
-  for name in names_of(recipient) {
-    name_start = start_of_suffix(before, name) else continue
+  for spelling in spellings_of(recipient) {
+    (head, some(rest)) = spelling.cut('@') else continue
+    name_start = start_of_suffix(before, head) else continue
     is_whole = name_start == 0 or not continues_name(before[name_start - 1])
-    if is_whole and unicode.equals_no_case(domain, recipient.domain) { return (name_start, true) }
+    if is_whole and size_of_prefix(tail, rest) is some(size) and domain_size(tail) <= size {
+      return (name_start, size, true)
+    }
 
     start = min(start, name_start)
   }
@@ -132,7 +137,7 @@ fn find_name(before: Str, domain: Str, recipient: Recipient) -> (Int, Bool) {
   }
 
   while start > 0 and not name_ends.has(before[start - 1]) { start -= 1 }
-  (start, false)
+  (start, domain_size(tail), false)
 }
 
 fn domain_size(text: Str) -> Int {
@@ -199,11 +204,17 @@ fn follows_escape(text: [u8], at: Int) -> Bool {
     and text[at - 2..at].parse_digits(16) is not none
 }
 
-// A server may echo ann+news as it is, or as ann. A quoted name may lose its quotes.
+fn spellings_of(recipient: Recipient) -> List<Text> {
+  names = names_of(recipient)
+  names.map(name => "{name}@{recipient.domain}") + names.map(name => copy name)
+}
+
+// A server may echo ann+news as it is, or as ann. A quoted name may lose its quotes, and unwrapping
+// a reply takes the start of 550-ann for a repeated code.
 fn names_of(recipient: Recipient) -> List<Str> {
-  unquoted = recipient.name.trim_chars("\"")
+  unquoted = recipient.name.trim_chars("\"").trim()
   var names: List<Str> = [recipient.name]
-  for name in [unquoted, unquoted.cut('+').0] {
+  for name in [unquoted, codes.without_code(unquoted), unquoted.cut('+').0] {
     if not name.is_empty() { names.push_unique(name) }
   }
 
