@@ -46,6 +46,11 @@ test "the recipient's name is masked straight after an escaped character" {
   expect hide("3Cann %3Xann %C3Cann") == "3Cann %3Xann %C3Cann"
 }
 
+test "an escape neither splits a name nor hides its start" {
+  expect hide("no jos&eacute;@x.example", "josé@x.example") == "no <address>"
+  expect hide(`no such user:\nann`) == `no such user:\n<recipient>`
+}
+
 test "the recipient's name is masked where it stands alone" {
   expect hide("User ANN unknown in /var/mail/ann")
     == "User <recipient> unknown in /var/mail/<recipient>"
