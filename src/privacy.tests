@@ -41,7 +41,7 @@ test "each way to write an @ makes an address" {
 }
 
 test "the recipient's name is masked straight after an escaped character" {
-  escape = each("%3C", "%3d", "=3D", `\u003c`)
+  escape = each("%3C", "%3d", "=3D", `\u003c`, `\x3c`, `\n`, `\r`, `\t`, "&lt;")
   expect hide("u{escape}ann;") == "u{escape}<recipient>;"
   expect hide("3Cann %3Xann %C3Cann") == "3Cann %3Xann %C3Cann"
 }
@@ -49,6 +49,12 @@ test "the recipient's name is masked straight after an escaped character" {
 test "an escape neither splits a name nor hides its start" {
   expect hide("no jos&eacute;@x.example", "josé@x.example") == "no <address>"
   expect hide(`no such user:\nann`) == `no such user:\n<recipient>`
+}
+
+test "an address is masked whole, with any escape anywhere in its name" {
+  escape = each("&eacute;", "&amp;", "&#39;", "&#x2E;", "&#0046;", "%2E", "=2E", `\u002e`, `\x2e`)
+  at = each(0..=4)
+  expect hide("to; {"zqvk"[..at]}{escape}{"zqvk"[at..]}@x.example") == "to; <address>"
 }
 
 test "the recipient's name is masked where it stands alone" {
