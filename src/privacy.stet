@@ -30,6 +30,9 @@ const at_signs: List<Text> = [
 
 const name_ends = ascii_set(" \t\r\n<>()[],;:")
 
+// This is enough for any character by its number, as in &#x10FFFF;.
+const max_entity_size = 10
+
 // Masks the recipient's address as <recipient>, and any other as <address>.
 pub fn hide_addresses(reply: Str, recipient: Recipient) -> Redacted {
   // All that's shown is masks, and the text between the addresses.
@@ -136,8 +139,19 @@ fn find_extent(before: Str, tail: Str, recipient: Recipient) -> (Int, Int, Bool)
     start = min(start, opening)
   }
 
-  while start > 0 and not name_ends.has(before[start - 1]) { start -= 1 }
+  while start > 0
+      and (not name_ends.has(before[start - 1]) or ends_with_entity(before.bytes[..start])) {
+    start -= 1
+  }
+
   (start, domain_size(tail), false)
+}
+
+// The semicolon of an HTML escape, as in o&#39;brien, doesn't end a name.
+fn ends_with_entity(text: [u8]) -> Bool {
+  text.last_items(max_entity_size).cut_last('&').1 is some(entity)
+    and entity.strip_suffix(";") is some(name)
+    and name.all(byte => byte.is_letter() or byte.is_digit() or byte == '#')
 }
 
 fn domain_size(text: Str) -> Int {
@@ -199,8 +213,11 @@ fn find_word(text: Str, word: Str) -> (Int, Int)? {
 
 // A link or a quoted reply may write <ann> as %3Cann%3E, and the C is no part of a word.
 fn follows_escape(text: [u8], at: Int) -> Bool {
-  at >= 3
-    and (text[at - 3] is '%' | '=' or (text[at - 3] == '0' and text[..at - 2].ends_with(`\u00`)))
+  if at < 2 { return false }
+  if text[at - 2] == '\\' { return text[at - 1] is 'n' | 'r' | 't' }
+
+  lead = text[..at - 2]
+  (lead.ends_with("%") or lead.ends_with("=") or lead.ends_with(`\x`) or lead.ends_with(`\u00`))
     and text[at - 2..at].parse_digits(16) is not none
 }
 
