@@ -8,11 +8,23 @@
   leaves a template unclassified. So a provider that misuses a code stays unclassified.
 - **How wary of the sender should it be?** Very: "5.1.1 User unknown, ask postmaster@…" is left
   unclassified, because that address could be the sender's. The words that hint at the sender are in
-  src/diagnosis.stet, and a rules file can't remove them.
+  src/diagnosis.stet, and a rules file can't remove them. They haven't met a real log.
 - **Should a bare name be masked in a reply to someone else?** It isn't. If "user ann unknown" is
   sent to bob, "ann" can't be told from a fixed word, and is printed and remembered, even if ann is
   another recipient in the log. Masking every recipient's name everywhere would let a recipient
   called "user" erase that word from all templates.
+- **Should examples show links and ids?** They do, so an address in base64 inside one is printed, as
+  is a bare name that's spelled with escapes. Masking them would hide the link that explains a block.
+- **May non-ASCII text touch the start of an address?** It's masked as part of the name, since it
+  could be. So `“ann@x.example”` and `用户ann@x.example` count as another address, and that text is
+  no evidence. Showing it would classify more replies, but weaken what's proved about masking.
+- **Which of two refusals at the same moment is blamed?** If they rank the same, the later row is,
+  since a log is usually in order. So reordering or repeating such rows can change a pair's cause,
+  though not its outcome. The alternative is a fixed order of causes.
+- **Can a row list several recipients?** It's taken to be one pair, and the bare names in its reply
+  may be printed. It could be split, or be a bad row.
+- **Is a reply new if a known `<*>` covers it, but its cause differs?** It isn't, since the known
+  file has no causes. So "mailbox is `<*>`" keeps "mailbox is full" from being shown as new.
 
 ## Rules that must always hold
 1. Each message and recipient pair has one final outcome, however many retries it took, and is
@@ -25,23 +37,31 @@
 
 ## Other rules
 - Recipients, providers and phrases ignore case. Customers and message ids don't.
-- Of a pair's statuses at the same moment, a bounce beats an expiry, which beats a delivery. Of its
-  refusals that rank the same, the later row is blamed.
+- Of a pair's statuses at the same moment, a bounce beats an expiry, which beats a delivery.
 - A pair belongs to the customer and provider of the refusal that's blamed, or else of its delivery.
-- A row that's logged twice adds to the counts of attempts and refusals, but to no count of pairs.
+- A row that's logged twice adds to the counts of attempts and refusals, but adds no pair.
 - Three-digit codes are too vague to be evidence, except that 421 means a slowdown if nothing else
   gives a cause. So are 5.1.0, 5.2.1 and 5.4.1. src/codes.stet has the table.
 - Phrases are matched after addresses are masked and before anything else is, so a rule can name a
   host, a code such as 5.4.1 or an id such as S3150.
+- The recipient's address matches the word "recipient" in a phrase, unless a colon or `...` follows
+  it. Then it's a label, and is skipped.
+- A number such as 4.1.3 isn't a status code after "section" or "RFC 5321".
+- Longer hints of the sender count inside a word too, as in "InvalidSender".
+- A reply's code may follow a colon or a semicolon, as in `smtp;550`. Its repeats are left out
+  wherever they stand, since a log may have joined the reply's lines.
 - Replies with different codes or verdicts never share a template, so two templates may read the
   same. They're one entry in the known file, so changing a rule makes neither new.
 - At most a third of a template's words, not counting codes, are learned as `<*>`.
-- A template isn't new if any of its wordings is covered by a known one.
+- A template isn't new if any of its wordings is covered by a known one, with or without the
+  recipient's bare name masked.
 - A template's example is its earliest reply. Every address in it is masked, and so is the
   recipient's name alone. Domains, IPs and a person's name that isn't in the address are shown.
 - An `@` may be written as `%40`, `&#64;` or one of the other ways in src/privacy.stet. The
   recipient's name is also masked straight after an escape, as in `%3Cann%3E`.
-- A log may give a recipient as `<ann@x.example>` or `Ann Lee <ann@x.example>`.
+- A log may give a recipient as `<ann@x.example>`, `Ann Lee <ann@x.example>`,
+  `ann@x.example (Ann Lee)` or `rfc822;ann@x.example`. A mistyped one, such as `ann@x,example`, is
+  still a recipient.
 - `ann+news@x.example` and `ann@x.example` are different recipients, but a reply to the first may
   spell it as the second.
 - The first ten bad rows are reported by file and line, without their contents, and the rest are

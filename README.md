@@ -66,16 +66,17 @@ Proved, for every input:
 - **Pairs.** Two attempts share a pair exactly when they have the same message id and recipient. An
   attempt updates its own pair and no other, with its time, status and reply's verdict. Swapping two
   attempts, or repeating one, doesn't change the outcome. Reading the id and the recipient from a
-  row, and passing each row on, are only tested.
+  row, passing each row on, and which refusal is blamed are only tested.
 - **Totals.** Each total by cause, provider or customer counts every pair in its group exactly once.
   Naming, ranking and printing the totals are only tested.
 - **Classifying.** A reply is never classed as a bad address if its words hold a policy code, a code
   or a rule's phrase for a blocked sender, or one of the listed hints of the sender, or if it has an
   address that was masked as `<address>`. It's unclassified if its status codes and phrases name two
   causes. The proof starts from the words: unwrapping and splitting a reply, reading a code or the
-  rules file, and telling the recipient's address from another are only tested. So is the list of
-  hints, with a reply for each, and that a plain reply does get its cause. A refusal of the sender
-  that has none of these signs can't be told from a bad address.
+  rules file, telling a code from a cited section of an RFC, and telling the recipient's address
+  from another are only tested. So is the list of hints, with a reply for each, and that a plain
+  reply does get its cause. A refusal of the sender that has none of these signs can't be told from
+  a bad address.
 - **Masking.** Each `@` in a reply is masked, along with the run of letters, digits, `.-_+` and
   non-ASCII characters before it. That goes for the other ways to write an `@` that are listed in
   src/privacy.stet, such as `%40`. Templates are made only from masked replies. No example or
@@ -85,8 +86,10 @@ Proved, for every input:
   of ways to write an `@`, and that the rest of a reply is kept.
 - **Whose problem.** Given each customer's counts, the findings are exactly those of the rule above,
   with the right figures, and none is left out. So trouble is provider-wide only if at least two
-  customers reach the threshold, and is one customer's only if another is unaffected. Gathering the
-  counts for each provider and cause, and naming the customer, are only tested.
+  customers reach the threshold, and is one customer's only if another is unaffected. If some are
+  affected and the rest have none of that trouble, it isn't provider-wide once the rest have 20
+  pairs for each affected one, counting at most 20 from any customer. Gathering the counts for each
+  provider and cause, and naming the customer, are only tested.
 - **Bad rows.** If a row is rejected, as CSV or as an attempt, the digest says INCOMPLETE. A run that
   doesn't fail exits with 1 exactly then. No digest is printed if reading a log failed. That each
   line reaches the reader, the number of bad rows, and finding the next row after one, are only
