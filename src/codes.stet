@@ -98,6 +98,7 @@ pub fn unwrap_lines(reply: Str) -> Text {
     // A bounce report may put no space before the code, as in "smtp;550".
     if first_code is none
         and spaced.cut(';') is (preamble, some(rest))
+        and not is_refusal_number(preamble.cut('-').0)
         and is_refusal_number(rest.cut('-').0) {
       words.push(spaced[..preamble.size + 1])
       word = rest

@@ -44,6 +44,7 @@ test "a wrapped reply reads as one line" {
   expect unwrap_lines("550-5.1.1 The account does\r\n550-5.1.1 not\n550 5.1.1  exist")
     == "550 5.1.1 The account does not exist"
   expect unwrap_lines("host mx said: 550-Sender 550 refused") == "host mx said: 550 Sender refused"
+  expect unwrap_lines("smtp; 421-;550\n421 ") == "smtp; 421 ;550"
 }
 
 test "other numbers and other codes are kept" {
