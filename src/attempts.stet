@@ -42,11 +42,8 @@ pub fn Recipient.parse(text: Str) -> Recipient? {
 
 // A log may write `ann@x.example (Ann Lee)`.
 fn without_comment(text: Str) -> Str {
-  if text.ends_with(")") and text.cut_last('(') is (before, some(_)) and before.has('@') {
-    return before
-  }
-
-  text
+  before = text.cut_last('(').0.trim()
+  if text.ends_with(")") and before.has('@') and not before.ends_with("@") { before } else { text }
 }
 
 // A log may write `<ann@x.example>`, or `Ann Lee <ann@x.example>`. A quoted name may hold a

@@ -41,6 +41,8 @@ test "a recipient is the same in each form that a log may give it" {
   expect Recipient.parse(cell) == Recipient { name, domain: "x.example" }
 }
 
+expect Recipient.parse("ann@(x.example)") == Recipient { name: "ann", domain: "(x.example)" }
+
 table Damage | cell: Str    | damaged: Str | reason: Str {
   time       | "T09:00:00Z" | ""           | "the time isn't like 2027-01-07T09:30:00Z"
   message    | "m1"         | " "          | "the message_id is blank"

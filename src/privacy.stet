@@ -157,8 +157,7 @@ fn ends_with_entity(text: [u8]) -> Bool {
 fn domain_size(text: Str) -> Int {
   var size = 0, previous = '.'
   for (at, char) in unicode.char_indices(text) {
-    // A label may be in Chinese, but Chinese straight after another script is the sentence going
-    // on.
+    // A label may be in Chinese, but Chinese straight after another script starts a new word.
     is_letter = joins_words(char) or (unicode.is_letter(char) and not joins_words(previous))
     previous = char
     if is_letter or char is '-' | '_' | '\u{fffd}' {
