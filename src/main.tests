@@ -101,6 +101,70 @@ fn bounces(replies: [Str]) -> Text {
   log
 }
 
+// A log with a message for each recipient and reply, a minute apart.
+fn log_of(status: Str, refusals: [(Str, Str)]) -> Text {
+  var log = copy header
+  for at, (recipient, reply) in refusals {
+    log.add(
+      "2027-01-07T09:{at.zero_pad(2)}:00Z,m{at},{quoted(recipient)},acme,{status},{quoted(reply)}\n"
+    )
+  }
+
+  log
+}
+
+fn quoted(cell: Str) -> Text { "\"" + cell.replace("\"", "\"\"") + "\"" }
+
+// The end of a log's digest, from its first classified template on.
+fn printed_templates(log: Str, exit_code: u8 = 0) -> Text {
+  result = run_command("", input: log)
+  expect result.exit_code == exit_code
+  rest = result.stdout.cut_text("\nCLASSIFIED TEMPLATES\n").1 else panic("every digest has them")
+  rest.trim_suffix("\n")
+}
+
+test "an escaped line break doesn't hide a refusal of the sender" with scenarios {
+  with_tool(() => {
+    log = log_of("bounced", [
+      ("ann@x.example", `550 5.1.1 User unknown\nSPF failed`),
+      ("bob@x.example", `550-Mail\n550 from refused: user unknown`),
+    ])
+    expect printed_templates(log) == """
+      none
+
+      UNCLASSIFIED TEMPLATES
+      550 5.1.1 User unknown SPF failed
+          conflicting evidence: 5.1.1 says bad address; "user unknown" says bad address; "spf" may be about the sender
+          1 pair, 1 refusal, first at 2027-01-07T09:00:00.000Z
+      550 Mail from refused: user unknown
+          conflicting evidence: "user unknown" says bad address; "mail from" may be about the sender
+          1 pair, 1 refusal, first at 2027-01-07T09:01:00.000Z
+      """
+  })
+}
+
+test "an escaped line break is white space, unless it starts the name" with scenarios {
+  with_tool(() => {
+    log = log_of("deferred", [
+      ("ann@x.example", "452-4.2.2 The inbox is out of\n452 4.2.2 storage space"),
+      ("bob@x.example", `452-4.2.2 The inbox is out of\n452 4.2.2 storage space`),
+      ("cy@x.example", `452-4.2.2 The inbox is out of\r\n\t452 4.2.2 storage space`),
+      ("nancy@x.example", `452 4.2.2 CORP\nancy is over quota`),
+    ])
+    expect printed_templates(log) == """
+      452 4.2.2 The inbox is out of storage space
+          full mailbox, by 4.2.2, "out of storage"
+          3 pairs, 3 refusals, first at 2027-01-07T09:00:00.000Z
+      452 4.2.2 CORP\\<recipient> is over quota
+          full mailbox, by 4.2.2, "over quota"
+          1 pair, 1 refusal, first at 2027-01-07T09:03:00.000Z
+
+      UNCLASSIFIED TEMPLATES
+      none
+      """
+  })
+}
+
 test "the team's rules replace the default ones" with scenarios {
   with_tool(() => {
     log = bounces(["550 ann@x.example is over quota", "550 error S3150"])
