@@ -231,6 +231,61 @@ test "an example is one line that's safe for a terminal" {
     == "550 <recipient> \u{fffd}[2J <recipient>"
 }
 
+table Break | real: Str | escaped: Str {
+  space     | " "       | " "
+  line      | "\n"      | `\n`
+  cr        | "\r"      | `\r`
+  tab       | "\t"      | `\t`
+  folded    | "\r\n\t"  | `\r\n\t`
+}
+
+type Piece = other(Text) | word(Word)
+
+table Word  | text: Str {
+  code      | "550"
+  first     | "550-5.1.1"
+  status    | "5.1.1"
+  preamble  | "said:"
+  mail      | "Mail"
+  from      | "from"
+  hint      | "SPF"
+  name      | "ann"
+  address   | "ann@x.example"
+  backslash | `\`
+}
+
+test "a reply reads the same whether its white space is real or escaped" (
+  pieces: List<(Piece, Break)>,
+) {
+  var real = "", escaped = ""
+  for (piece, gap) in pieces {
+    text: Text = match piece {
+      :other(other) => other
+      :word(word) => word.text
+    }
+
+    real.add(text + gap.real)
+    escaped.add(text + gap.escaped)
+  }
+
+  expect diagnosis_of(escaped) == diagnosis_of(real)
+}
+
+test "a name is masked whole after a backslash, and with backslashes in it" {
+  name = each("nancy", "rob", "tom", "n", "ann", "tom  lee", "ren\u{1}e", `corp\nancy`, `zq\t`)
+  address = "{name}@x.example{each("", `\r`)}"
+  echo = each(name, name.upper_ascii(), address)
+  (before, shown) = each((`CORP\`, `CORP\`), (`is\n`, "is "), (`is\r\nCORP\`, `is CORP\`))
+  found = diagnosis_of("550 5.1.1 {before}{echo}\\ngone", address)
+  expect found.example.text == "550 5.1.1 {shown}<recipient> gone"
+  expect found.verdict == :classified(:bad_address)
+}
+
+test "a word that only starts like the name doesn't keep its escape" {
+  expect diagnosis_of(`550 No\nancyx\nSPF`, "{each("nancy", "n", "ns")}@x.example").example.text
+    == "550 No ancyx SPF"
+}
+
 test "a recipient with a control character is still masked" {
   expect diagnosis_of("550 zq\u{1}vk unknown", "zq\u{1}vk@x.example").example.text
     == "550 <recipient> unknown"
