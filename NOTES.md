@@ -29,7 +29,8 @@
 ## Rules that must always hold
 1. Each message and recipient pair has one final outcome, however many retries it took, and is
    counted once in each table of totals. Two different pairs are never taken for one.
-2. A refusal of the sender is never counted as a bad address.
+2. A refusal of the sender is never counted as a bad address, whether its line breaks are real or
+   escaped.
 3. Conflicting evidence leaves a template unclassified.
 4. Recipient addresses are masked in every printed example, and in every template, printed or saved.
 5. One customer's trouble is never called a provider-wide problem.
@@ -40,6 +41,9 @@
 - Of a pair's statuses at the same moment, a bounce beats an expiry, which beats a delivery.
 - A pair belongs to the customer and provider of the refusal that's blamed, or else of its delivery.
 - A row that's logged twice adds to the counts of attempts and refusals, but adds no pair.
+- In a reply, `\n`, `\r` and `\t` are white space, unless the letter starts the recipient's name or
+  is inside its name or address. So `CORP\nancy`, sent to nancy, is `CORP\<recipient>`. The whole
+  name has to stand there as a word, so `\nSPF` is white space even in a reply to n@.
 - Three-digit codes are too vague to be evidence, except that 421 means a slowdown if nothing else
   gives a cause. So are 5.1.0, 5.2.1 and 5.4.1. src/codes.stet has the table.
 - Phrases are matched after addresses are masked and before anything else is, so a rule can name a

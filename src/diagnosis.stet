@@ -96,7 +96,13 @@ pub type Diagnosis {
 
 // The reply on one line, with its addresses masked.
 fn redact(reply: Str, recipient: Recipient) -> Redacted {
-  privacy.hide_addresses(printf.replace_control_chars(codes.unwrap_lines(reply)), recipient)
+  line = if reply.has('\\') {
+    codes.unwrap_lines(privacy.with_plain_spaces(respelled(reply), recipient))
+  } else {
+    codes.unwrap_lines(reply)
+  }
+
+  privacy.hide_addresses(printf.replace_control_chars(line), recipient)
 }
 
 // The recipient as `redact` would spell it in a reply.

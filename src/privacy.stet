@@ -33,6 +33,34 @@ const name_ends = ascii_set(" \t\r\n<>()[],;:")
 // This is enough for any character by its number, as in &#x10FFFF;.
 const max_entity_size = 10
 
+// Puts a space for each \n, \r and \t, which is how many logs write white space. One whose letter
+// belongs to the recipient, as in CORP\nancy, is left, or the rest of the name wouldn't be masked.
+pub fn with_plain_spaces(reply: Str, recipient: Recipient) -> Text {
+  var is_recipient = List.filled(reply.size, false)
+  for spelling in spellings_of(recipient) {
+    var done = 0
+    while find_word(reply[done..], spelling) is some((start, end)) {
+      for at in done + start..done + end { is_recipient[at] = true }
+      done += end
+    }
+  }
+
+  var plain = "", done = 0
+  for at in 0..reply.size {
+    if is_escaped_space(reply, at) and not is_recipient[at + 1] {
+      plain.add(reply[done..at])
+      plain.push(' ')
+      done = at + 2
+    }
+  }
+
+  plain + reply[done..]
+}
+
+fn is_escaped_space(text: [u8], at: Int) -> Bool {
+  text[at] == '\\' and text.get(at + 1) is some('n' | 'r' | 't')
+}
+
 // Masks the recipient's address as <recipient>, and any other as <address>.
 pub fn hide_addresses(reply: Str, recipient: Recipient) -> Redacted {
   // All that's shown is masks, and the text between the addresses.
@@ -213,7 +241,7 @@ fn find_word(text: Str, word: Str) -> (Int, Int)? {
 // A link or a quoted reply may write <ann> as %3Cann%3E, and the C is no part of a word.
 fn follows_escape(text: [u8], at: Int) -> Bool {
   if at < 2 { return false }
-  if text[at - 2] == '\\' { return text[at - 1] is 'n' | 'r' | 't' }
+  if text[at - 2] == '\\' { return is_escaped_space(text, at - 2) }
 
   lead = text[..at - 2]
   (lead.ends_with("%") or lead.ends_with("=") or lead.ends_with(`\x`) or lead.ends_with(`\u00`))
