@@ -286,6 +286,16 @@ test "a word that only starts like the name doesn't keep its escape" {
     == "550 No ancyx SPF"
 }
 
+test "a line break that's taken for the name, or is followed by a second code, hides no evidence" {
+  (reply, address) = each(
+    (`550-Mail\r\n550 from refused: user unknown`, "r@x.example"),
+    (`550 5.1.1 User unknown\nSPF failed`, "nspf@x.example"),
+    ("554 5.0.0 host said: 550-5.1.1 Mail\n550 5.1.1 from refused", "ann@x.example"),
+    ("554 5.0.0 host said: 550-5.1.1 Mailbox\n550 5.1.1 full", "ann@x.example"),
+  )
+  expect diagnosis_of(reply, address).verdict == :conflicting
+}
+
 test "a recipient with a control character is still masked" {
   expect diagnosis_of("550 zq\u{1}vk unknown", "zq\u{1}vk@x.example").example.text
     == "550 <recipient> unknown"
