@@ -296,6 +296,20 @@ test "a line break that's taken for the name, or is followed by a second code, h
   expect diagnosis_of(reply, address).verdict == :conflicting
 }
 
+test "no way to wrap a refusal of the sender makes it a bad address, whoever it's sent to" {
+  words = each(sender_wordings).words().list()
+  for preamble in ["", "554 5.0.0 host said: ", "Server returned '554 5.0.0 smtp;"] {
+    for gap in ["\n", `\n`, `\r\n`, `\n\t`] {
+      for repeat in ["", "550 ", "550-5.1.1 ", "550: "] {
+        reply = "{preamble}550-5.1.1 No{gap}{repeat}{words.join(gap + repeat)}"
+        for name in ["ann", "n", "r", "t", "n550"] + words.map(word => "n{word}") {
+          expect diagnosis_of(reply, "{name}@x.example", no_rules).verdict == :conflicting
+        }
+      }
+    }
+  }
+}
+
 test "a recipient with a control character is still masked" {
   expect diagnosis_of("550 zq\u{1}vk unknown", "zq\u{1}vk@x.example").example.text
     == "550 <recipient> unknown"
