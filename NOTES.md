@@ -44,6 +44,9 @@
 - In a reply, `\n`, `\r` and `\t` are white space, unless the letter starts the recipient's name or
   is inside its name or address. So `CORP\nancy`, sent to nancy, is `CORP\<recipient>`. The whole
   name has to stand there as a word, so `\nSPF` is white space even in a reply to n@.
+- A reply is unclassified if it would have evidence against its cause with every such escape read as
+  white space, and every three-digit code left out. So neither a recipient called r, nor the
+  repeated code of a second, quoted reply, can hide the "Mail from" that spans two lines.
 - Three-digit codes are too vague to be evidence, except that 421 means a slowdown if nothing else
   gives a cause. So are 5.1.0, 5.2.1 and 5.4.1. src/codes.stet has the table.
 - Phrases are matched after addresses are masked and before anything else is, so a rule can name a

@@ -1,6 +1,8 @@
 // Finds SMTP's codes in a reply, and says what they mean.
 import ./causes { Clue, Sign }
 
+const code_size = 3
+
 // An enhanced status code (RFC 3463), such as 5.1.1.
 pub data StatusCode { class: Int, subject: Int, detail: Int }
 
@@ -80,8 +82,32 @@ pub fn reply_code(line: Str) -> Str? {
   none
 }
 
+// Whether the line has more that could be codes than its own code and one status code.
+pub fn has_other_code(line: Str) -> Bool {
+  words = line.words().list()
+  words.count(word => starts_with_code(word)) > Int(reply_code(line) is not none)
+    or words.count(word => StatusCode.parse(word) is not none) > 1
+}
+
+// Leaves out all that could be a code, and the repeats of every status code.
+pub fn without_codes(line: Str) -> Text {
+  var words = List<Str>(), status_codes = Set<Text>()
+  for whole in line.words() {
+    word = if starts_with_code(whole) { whole[min(code_size + 1, whole.size)..] } else { whole }
+    if status_codes.has(word) { continue }
+    if StatusCode.parse(word) is not none { status_codes.add(word) }
+    words.push(word)
+  }
+
+  words.join(" ")
+}
+
+fn starts_with_code(word: Str) -> Bool {
+  is_refusal_number(word.first_bytes(code_size)) and word.get(code_size) is none | some('-' | ':')
+}
+
 fn is_refusal_number(word: Str) -> Bool {
-  word.size == 3 and word.parse_digits(10) is some(number) and 400 <= number <= 599
+  word.size == code_size and word.parse_digits(10) is some(number) and 400 <= number <= 599
 }
 
 pub fn without_code(word: Str) -> Str {

@@ -166,10 +166,25 @@ pub fn diagnose(reply: Str, recipient: Recipient, rules: Rules) -> Diagnosis {
 
   // Addresses are masked first, so that spam@x.example isn't evidence. The bare name is masked
   // last, or a recipient called "sender" would erase the evidence in "sender unknown".
-  clues = find_clues(redacted.text, rules)
+  var clues = find_clues(redacted.text, rules)
+  if causes.judge(clues) is :classified(cause) {
+    for clue in clues_across_breaks(redacted.text, rules) {
+      if clue.sign.contradicts(cause) { clues.push(clue) }
+    }
+  }
+
   example = redacted.hide_name(spelled)
   with_name = if example.text == redacted.text { none } else { some(redacted) }
   Diagnosis { example, with_name, clues, verdict: causes.judge(clues) }
+}
+
+// What was taken for the start of the recipient's name may have been a line break after all, and a
+// number may be the repeated code of a quoted reply. Either could split a phrase that counts
+// against the cause, so such a reply is read again without them.
+fn clues_across_breaks(text: Str, rules: Rules) -> List<Clue> {
+  if not text.has('\\') and not codes.has_other_code(text) { return [] }
+  spaced = text.replace(`\n`, " ").replace(`\r`, " ").replace(`\t`, " ")
+  find_clues(codes.without_codes(spaced), rules)
 }
 
 fn find_clues(text: Str, rules: Rules) -> List<Clue> {
