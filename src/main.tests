@@ -165,6 +165,36 @@ test "an escaped line break is white space, unless it starts the name" with scen
   })
 }
 
+test "a row with several recipients is a bad row" with scenarios {
+  with_tool(() => {
+    log = log_of("bounced", [
+      (`"Lee, Ann" <ann@x.example>`, "550 5.1.1 user ann not found"),
+      ("ann@x.example <ann@x.example>", "550 5.1.1 user ann not found"),
+      (`"ann@x.example, home" <ann@x.example>`, "550 5.1.1 user ann not found"),
+      ("ann@x.example, bob@y.example", "550 5.1.1 user ann not found"),
+      ("Ann <ann@x.example>; Bob <bob@y.example>", "550 5.1.1 user ann not found"),
+    ])
+    result = run_command("", input: log)
+    expect result.stdout.contains(
+      "3 message and recipient pairs\nINCOMPLETE: 2 bad rows left out\n"
+    )
+    expect result.stderr == """
+      bounce-digest: standard input:5: the row has several recipients
+      bounce-digest: standard input:6: the row has several recipients
+      bounce-digest: left out 2 bad rows
+
+      """
+    expect printed_templates(log, exit_code: 1) == """
+      550 5.1.1 user <recipient> not found
+          bad address, by 5.1.1
+          3 pairs, 3 refusals, first at 2027-01-07T09:00:00.000Z
+
+      UNCLASSIFIED TEMPLATES
+      none
+      """
+  })
+}
+
 test "the team's rules replace the default ones" with scenarios {
   with_tool(() => {
     log = bounces(["550 ann@x.example is over quota", "550 error S3150"])
