@@ -43,6 +43,49 @@ test "a recipient is the same in each form that a log may give it" {
 
 expect Recipient.parse("ann@(x.example)") == Recipient { name: "ann", domain: "(x.example)" }
 
+// Each of these is one recipient, with a comma, a semicolon or an @ that could mislead.
+const lone_recipients: List<Text> = [
+  "ann@x.example",
+  "ann@x,example",
+  "ann@x.example,",
+  "ann@@x.example",
+  "rfc822;ann@x.example",
+  "Lee, Ann <ann@x.example>",
+  "ann@x.example <ann@x.example>",
+  `"Lee, Ann" <ann@x.example>`,
+  `"ann@x.example, home" <ann@x.example>`,
+  `"Ann \"a@b; c\" Lee" <ann@x.example>`,
+  `"a@b,(c"@x.example`,
+  `"Ann :)" <ann@x.example>`,
+  "ann@x.example (or; ann@y.example)",
+  "(a@b (old), c@d) ann@x.example",
+  `(a@b, 5" disk) ann@x.example`,
+]
+
+fn row_to(recipient: Str) -> Text {
+  cell = "\"" + recipient.replace("\"", "\"\"") + "\""
+  rows_of(header + good_row.replace("ann@x.example", cell)).join("\n")
+}
+
+test "one recipient makes an attempt, and any list of them makes a bad row" {
+  first = each(lone_recipients)
+  expect row_to(first).starts_with("m1 ")
+  for second in lone_recipients {
+    for separator in [",", ";", ", ", " ; ", ", Bob, "] {
+      expect row_to(first + separator + second) == "2: the row has several recipients"
+      expect row_to([first, second, first].join(separator)) == "2: the row has several recipients"
+    }
+  }
+}
+
+test "a quote or a parenthesis that isn't closed sets nothing aside" {
+  stray = each("\"", "(", ")")
+  expect row_to("{stray}ann@x.example, bob@y.example") == "2: the row has several recipients"
+  expect row_to("ann@x.example{stray}; bob@y.example") == "2: the row has several recipients"
+  aside = if stray == "\"" { "(a@b, c)" } else { `"a@b, c"` }
+  expect row_to("{stray} {aside} <ann@x.example>").starts_with("m1 ann ")
+}
+
 table Damage | cell: Str    | damaged: Str | reason: Str {
   time       | "T09:00:00Z" | ""           | "the time isn't like 2027-01-07T09:30:00Z"
   message    | "m1"         | " "          | "the message_id is blank"
