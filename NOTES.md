@@ -21,8 +21,6 @@
 - **Which of two refusals at the same moment is blamed?** If they rank the same, the later row is,
   since a log is usually in order. So reordering or repeating such rows can change a pair's cause,
   though not its outcome. The alternative is a fixed order of causes.
-- **Can a row list several recipients?** It's taken to be one pair, and the bare names in its reply
-  may be printed. It could be split, or be a bad row.
 - **Is a reply new if a known `<*>` covers it, but its cause differs?** It isn't, since the known
   file has no causes. So "mailbox is `<*>`" keeps "mailbox is full" from being shown as new.
 
@@ -69,6 +67,9 @@
 - A log may give a recipient as `<ann@x.example>`, `Ann Lee <ann@x.example>`,
   `ann@x.example (Ann Lee)` or `rfc822;ann@x.example`. A mistyped one, such as `ann@x,example`, is
   still a recipient.
+- In telling whether a row has several recipients, parentheses nest, a backslash inside quotes or
+  parentheses escapes what follows it, and a quote or parenthesis that isn't closed sets nothing
+  aside.
 - `ann+news@x.example` and `ann@x.example` are different recipients, but a reply to the first may
   spell it as the second.
 - The first ten bad rows are reported by file and line, without their contents, and the rest are

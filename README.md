@@ -42,6 +42,11 @@ and a pair's retries may be spread over several logs.
 | `reply` | What the server said, with its codes. It may be empty, or span lines. |
 | `provider` | Optional. Without it, the provider is the recipient's domain or that domain's group. |
 
+A row is for one recipient. If its `recipient` has an `@` on each side of a comma or a semicolon,
+leaving aside all that's in double quotes or parentheses, it's a bad row. Other kinds of list, such
+as addresses with only spaces between them, aren't noticed. Such a row counts as one pair, and the
+bare names in its reply may be printed.
+
 ## How it decides
 - **Outcome.** A pair's latest status other than `deferred` is its outcome. With only deferrals it's
   *waiting*, and if it was delivered but also refused, it's *delayed*.

@@ -58,6 +58,39 @@ fn without_brackets(text: Str) -> Str {
   text.trim_prefix("<").trim_suffix(">")
 }
 
+// Whether there's an @ on each side of a comma or a semicolon.
+fn lists_several(recipient: Str) -> Bool {
+  if recipient.find('@') == recipient.find_last('@') { return false }
+  outside = without_asides(recipient)
+  after_first = outside.cut('@').1 else return false
+  (between, some(_)) = after_first.cut_last('@') else return false
+  between.has(',') or between.has(';')
+}
+
+// Leaves out all that's in double quotes or parentheses. As in a mail header, parentheses nest, and
+// a backslash inside either escapes the next byte. One that's never closed leaves nothing out.
+fn without_asides(text: [u8]) -> List<u8> {
+  last_quote = text.find_last('"') else 0
+  last_parenthesis = text.find_last(')') else 0
+  var kept = List<u8>(), openings = List<Int>(), is_escaped = false
+  for at, byte in text {
+    kept.push(byte)
+    opener = openings.last().map(opening => kept[opening])
+    if is_escaped {
+      is_escaped = false
+    } else if (opener == '"' and byte == '"') or (opener == '(' and byte == ')') {
+      kept.truncate(openings.pop() else panic("there's an opener"))
+    } else if (byte == '"' and opener is none and at < last_quote)
+        or (byte == '(' and opener != '"' and at < last_parenthesis) {
+      openings.push(kept.size - 1)
+    } else {
+      is_escaped = byte == '\\' and opener is not none
+    }
+  }
+
+  kept
+}
+
 fn parse_status(text: Str) -> Status? {
   word = text.trim().lower_ascii()
   if word == "sent" { :delivered } else { Status.from_name(word) }
@@ -110,6 +143,10 @@ fn Columns.parse_row(self, cells: [Text], line: Int) -> Attempt {
     else fail BadRow { line, reason: "the time isn't like 2027-01-07T09:30:00Z" }
   message_id = cells[@message_id].trim()
   if message_id.is_empty() { fail BadRow { line, reason: "the message_id is blank" } }
+  if lists_several(cells[@recipient]) {
+    fail BadRow { line, reason: "the row has several recipients" }
+  }
+
   recipient = Recipient.parse(cells[@recipient])
     else fail BadRow { line, reason: "the recipient isn't an address" }
   customer = cells[@customer].trim()
