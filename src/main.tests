@@ -195,6 +195,30 @@ test "a row with several recipients is a bad row" with scenarios {
   })
 }
 
+test "a code counts with a colon after it, or a quote before it" with scenarios {
+  with_tool(() => {
+    log = log_of("deferred", [
+      ("ann@x.example", "421: Service not available"),
+      ("bob@x.example", "Remote server returned '421 Service not available'"),
+      ("cy@x.example", `Queue "421" is closed`),
+    ])
+    expect printed_templates(log) == """
+      421: Service not available
+          slowdown, by 421
+          1 pair, 1 refusal, first at 2027-01-07T09:00:00.000Z
+      Remote server returned '421 Service not available'
+          slowdown, by 421
+          1 pair, 1 refusal, first at 2027-01-07T09:01:00.000Z
+
+      UNCLASSIFIED TEMPLATES
+      Queue "<n>" is closed
+          no code or phrase gives a cause
+          1 pair, 1 refusal, first at 2027-01-07T09:02:00.000Z
+          example: Queue "421" is closed
+      """
+  })
+}
+
 test "the team's rules replace the default ones" with scenarios {
   with_tool(() => {
     log = bounces(["550 ann@x.example is over quota", "550 error S3150"])
