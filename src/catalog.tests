@@ -65,6 +65,49 @@ test "one recipient's name isn't put back in a template that others share" {
   ]) == ["2 unclassified: 550 <recipient> is gone", "1 unclassified: 550 mail is gone"]
 }
 
+// What may come before a reply's code, and how it reads in a template.
+table Lead  | text: Str               | shown: Str {
+  nothing   | ""                      | ""
+  said      | "mx.example said: "     | "<host> said: "
+  smtp      | "smtp;"                 | "smtp; "
+  quote     | "'"                     | "'"
+  returned  | "Server 7 returned '"   | "Server <n> returned '"
+  double    | `Queue "450" got "`     | `Queue "<n>" got "`
+  field     | `id=7 reply="`          | `id=<n> reply="`
+  bracketed | "to <bob@y.example> ('" | "to <address> ('"
+}
+
+test "a code counts and is kept in each place that it may stand, and its repeats are left out" {
+  lead = each(Lead.all)
+  (gap, shown) = each((" ", " "), ("\n", " "), ("-", " "), (": ", ": "), (":", ":"))
+  (code, cause) = each(("421", "slowdown"), ("450", "unclassified"), ("554", "unclassified"))
+  rest = each("Not now", "Not\n{code}{gap}now")
+  expect summary([("ann", "{lead.text}{code}{gap}{rest}")])
+    == ["1 {cause}: {lead.shown}{code}{shown}Not now"]
+}
+
+test "a number that stands anywhere else isn't a code" {
+  reply = each(
+    `Queue "421" is closed`,
+    "Queue '421",
+    "Queue '421, closed",
+    "Queue '4210 is closed",
+    "Queue 421: closed",
+    "Over 1'421 a day",
+    `Queue "a"421 is closed`,
+    "550 Server returned '421 Not now'",
+    "Server returned '550 No' and then '421: Not now'",
+  )
+  [template] = templates_of([("ann", reply)]) else panic("expected one template")
+  expect template.verdict == :no_evidence and not template.text.contains("421")
+}
+
+test "only the first code is the reply's" {
+  first = each("550:", "Got '550")
+  expect summary([("ann", "{first} No, said: 421 Not now")])
+    == ["1 unclassified: {first} No, said: 421 Not now"]
+}
+
 test "a known reply is never new, and another one is, whoever they're sent to" {
   reply = "550 5.1.1 No such user at mail.x.example[192.0.2.1], see https://x.example/info"
   var known = Known.empty()
