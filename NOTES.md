@@ -53,8 +53,13 @@
   it. Then it's a label, and is skipped.
 - A number such as 4.1.3 isn't a status code after "section" or "RFC 5321".
 - Longer hints of the sender count inside a word too, as in "InvalidSender".
-- A reply's code may follow a colon or a semicolon, as in `smtp;550`. Its repeats are left out
-  wherever they stand, since a log may have joined the reply's lines.
+- A reply's code starts it, or follows a colon or a semicolon, as in `smtp;550`, and may have a colon
+  straight after it. It may also come straight after an opening `'` or `"`, if a space, hyphen or
+  colon follows and the reply goes on. A quote that touches a letter or digit before it, as in
+  `1'421`, opens nothing.
+- Only a reply's first code is its code, and the template keeps it with its quote or colon. Its
+  unquoted repeats are left out wherever they stand, since a log may have joined the reply's lines.
+  Another code is kept only as a word by itself after a colon or a semicolon, and gives no cause.
 - Replies with different codes or verdicts never share a template, so two templates may read the
   same. They're one entry in the known file, so changing a rule makes neither new.
 - At most a third of a template's words, not counting codes, are learned as `<*>`.

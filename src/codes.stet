@@ -67,39 +67,28 @@ fn ends_with_citation(words: [Str]) -> Bool {
 }
 
 // A three-digit code starts a reply, or follows a preamble such as "host mx.example said:".
-pub fn is_reply_code(word: Str, previous: Str?) -> Bool {
-  is_refusal_number(word)
-    and (previous is not some(before) or before.ends_with(":") or before.ends_with(";"))
+fn may_precede_code(previous: Str?) -> Bool {
+  previous is not some(before) or before.ends_with(":") or before.ends_with(";")
 }
 
-pub fn reply_code(line: Str) -> Str? {
-  var previous: Str? = none
-  for word in line.words() {
-    if is_reply_code(word, previous) { return word }
-    previous = word
+// Whether a word is a code by itself. A reply that quotes another has several.
+pub fn is_plain_code(word: Str, previous: Str?) -> Bool {
+  is_refusal_number(word) and may_precede_code(previous)
+}
+
+// Returns where a code starts in a word. After an opening quote, it needs no preamble.
+fn code_start(word: Str, previous: Str? = none) -> Int? {
+  if starts_with_code(word) and may_precede_code(previous) { return 0 }
+  for at in 0..word.size - code_size {
+    if is_opening_quote(word, at) and starts_with_code(word[at + 1..]) { return at + 1 }
   }
 
   none
 }
 
-// Whether the line has more that could be codes than its own code and one status code.
-pub fn has_other_code(line: Str) -> Bool {
-  words = line.words().list()
-  words.count(word => starts_with_code(word)) > Int(reply_code(line) is not none)
-    or words.count(word => StatusCode.parse(word) is not none) > 1
-}
-
-// Leaves out all that could be a code, and the repeats of every status code.
-pub fn without_codes(line: Str) -> Text {
-  var words = List<Str>(), status_codes = Set<Text>()
-  for whole in line.words() {
-    word = if starts_with_code(whole) { whole[min(code_size + 1, whole.size)..] } else { whole }
-    if status_codes.has(word) { continue }
-    if StatusCode.parse(word) is not none { status_codes.add(word) }
-    words.push(word)
-  }
-
-  words.join(" ")
+// The one in 1'500 opens nothing.
+fn is_opening_quote(word: [u8], at: Int) -> Bool {
+  word[at] is '\'' | '"' and (at == 0 or not (word[at - 1].is_letter() or word[at - 1].is_digit()))
 }
 
 fn starts_with_code(word: Str) -> Bool {
@@ -110,8 +99,53 @@ fn is_refusal_number(word: Str) -> Bool {
   word.size == code_size and word.parse_digits(10) is some(number) and 400 <= number <= 599
 }
 
-pub fn without_code(word: Str) -> Str {
-  if word.cut('-') is (head, some(tail)) and is_refusal_number(head) { tail } else { word }
+// Returns the start and end of the reply's own code, which is its first, in an unwrapped line.
+pub fn find_reply_code(line: Str) -> (Int, Int)? {
+  var done = 0, previous: Str? = none
+  for word in line.split(' ') {
+    if code_start(word, previous) is some(start) {
+      // Something has to follow a quoted code.
+      end = done + start + code_size
+      if start == 0 or end < line.size { return (done + start, end) }
+    }
+
+    done += word.size + 1
+    previous = word
+  }
+
+  none
+}
+
+pub fn reply_code(line: Str) -> Str? {
+  (start, end) = try find_reply_code(line)
+  line[start..end]
+}
+
+// Returns what follows a word's code and its hyphen or colon, or all of a word that has no code.
+pub fn after_code(word: Str) -> Str {
+  start = code_start(word) else return word
+  word[min(start + code_size + 1, word.size)..]
+}
+
+// Whether the line has more that could be codes than its own code and one status code.
+pub fn has_other_code(line: Str) -> Bool {
+  words = line.words().list()
+  words.count(word => code_start(word) is not none) > Int(find_reply_code(line) is not none)
+    or words.count(word => StatusCode.parse(word) is not none) > 1
+}
+
+// Leaves out all that could be a code, and the repeats of every status code.
+pub fn without_codes(line: Str) -> Text {
+  var words = List<Str>(), status_codes = Set<Text>()
+  for whole in line.words() {
+    if code_start(whole) is some(start) { words.push(whole[..start]) }
+    word = after_code(whole)
+    if status_codes.has(word) { continue }
+    if StatusCode.parse(word) is not none { status_codes.add(word) }
+    words.push(word)
+  }
+
+  words.join(" ")
 }
 
 // Puts a reply on one line. Each line of a long reply repeats its codes, often in the middle of a
@@ -124,19 +158,25 @@ pub fn unwrap_lines(reply: Str) -> Text {
     // A bounce report may put no space before the code, as in "smtp;550".
     if first_code is none
         and spaced.cut(';') is (preamble, some(rest))
-        and not is_refusal_number(preamble.cut('-').0)
-        and is_refusal_number(rest.cut('-').0) {
+        and not starts_with_code(preamble)
+        and starts_with_code(rest) {
       words.push(spaced[..preamble.size + 1])
       word = rest
     }
 
-    (head, tail) = word.cut('-')
-    if first_code is none and is_reply_code(head, words.last()) {
-      first_code = head
-      words.push(head)
+    if first_code is some(code) {
+      if word.starts_with(code) and starts_with_code(word) { word = after_code(word) }
+    } else if code_start(word, words.last()) is some(start) {
+      end = start + code_size
+      first_code = word[start..end]
+      if word.get(end) == '-' {
+        words.push(word[..end])
+        word = word[end + 1..]
+      } else if status_code is none and StatusCode.parse(after_code(word)) is not none {
+        status_code = after_code(word)
+      }
     }
 
-    if first_code == head { word = tail else "" }
     if word.is_empty() or status_code == word { continue }
     if status_code is none and StatusCode.parse(word) is not none { status_code = word }
     words.push(word)

@@ -47,6 +47,10 @@ test "a wrapped reply reads as one line" {
   expect unwrap_lines("smtp; 421-;550\n421 ") == "smtp; 421 ;550"
 }
 
+test "a code with a colon is unwrapped too, even with no space after it" {
+  expect unwrap_lines("550:5.1.1 Not\n550:5.1.1 here") == "550:5.1.1 Not here"
+}
+
 test "other numbers and other codes are kept" {
   reply = each("over 500 a day, or 500", "550 5.1.1 then 554 5.7.1", "")
   expect unwrap_lines(reply) == reply

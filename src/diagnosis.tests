@@ -319,6 +319,7 @@ test "an odd recipient is masked whole, and known as the recipient" {
   (address, echo) = each(
     (`"zq vk@c"@x.example`, `<"zq vk@c"@x.example>`),
     ("550-zq@x.example", "550-zq"),
+    ("550:zq@x.example", "550:zq"),
     (`"zq  vk"@x.example`, "zq  vk"),
     ("zq@gmail,com", "<zq@gmail,com>"),
     ("zq@@gmail.com", "<zq@@gmail.com>"),

@@ -11,6 +11,7 @@ const value_bytes = ascii_set_where(c => {
   c is 'a'..='z' | 'A'..='Z' | '0'..='9' | '.' | '-' | '_' | '+' | ':' | '/' | '='
 })
 
+const white_space = ascii_set_where(c => c.is_space())
 const sentence_marks = ascii_set(".-:/")
 const field_separators = ascii_set(":/=")
 const after_url = ascii_set(".,;:)]'\"")
@@ -33,14 +34,25 @@ const max_ipv6_size = 50
 pub fn shape_of(reply: Redacted) -> Text {
   claim not result.has('@')
 
-  var shape = "", previous: Str? = none
-  for word in reply.text.words() {
+  text = reply.text
+  (start, end) = codes.find_reply_code(text) else (0, 0)
+  var shape = ""
+  add_words(edit shape, text[..start])
+  shape.add(text[start..end])
+  add_words(edit shape, text[end..])
+  shape
+}
+
+// A space at either end of the text is kept.
+fn add_words(edit shape: Text, text: Str) {
+  claim if not (old shape).has('@') and not text.has('@') { not shape.has('@') }
+
+  var previous: Str? = none
+  for word in text.split_in(white_space) {
     if previous is not none { shape.push(' ') }
-    if codes.is_reply_code(word, previous) { shape.add(word) } else { add_word(edit shape, word) }
+    if codes.is_plain_code(word, previous) { shape.add(word) } else { add_word(edit shape, word) }
     previous = word
   }
-
-  shape
 }
 
 fn add_word(edit shape: Text, word: Str) {

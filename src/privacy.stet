@@ -258,7 +258,7 @@ fn spellings_of(recipient: Recipient) -> List<Text> {
 fn names_of(recipient: Recipient) -> List<Str> {
   unquoted = recipient.name.trim_chars("\"").trim()
   var names: List<Str> = [recipient.name]
-  for name in [unquoted, codes.without_code(unquoted), unquoted.cut('+').0] {
+  for name in [unquoted, codes.after_code(unquoted), unquoted.cut('+').0] {
     if not name.is_empty() { names.push_unique(name) }
   }
 
