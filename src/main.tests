@@ -219,6 +219,28 @@ test "a code counts with a colon after it, or a quote before it" with scenarios 
   })
 }
 
+test "a numeric name doesn't garble the codes or an IP address" with scenarios {
+  with_tool(() => {
+    log = log_of("bounced", [
+      ("1@x.example", "550 5.1.1 User 1 unknown at [192.0.2.1]"),
+      ("550@x.example", "550 5.1.1 No such user"),
+      ("ann@x.example", "550 5.1.1 User ann unknown at [192.0.2.1]"),
+    ])
+    expect printed_templates(log) == """
+      550 5.1.1 User <recipient> unknown at [<ip>]
+          bad address, by 5.1.1
+          2 pairs, 2 refusals, first at 2027-01-07T09:00:00.000Z
+          example: 550 5.1.1 User <recipient> unknown at [192.0.2.1]
+      550 5.1.1 No such user
+          bad address, by 5.1.1, "no such user"
+          1 pair, 1 refusal, first at 2027-01-07T09:01:00.000Z
+
+      UNCLASSIFIED TEMPLATES
+      none
+      """
+  })
+}
+
 test "the team's rules replace the default ones" with scenarios {
   with_tool(() => {
     log = bounces(["550 ann@x.example is over quota", "550 error S3150"])
