@@ -108,6 +108,31 @@ test "only the first code is the reply's" {
     == ["1 unclassified: {first} No, said: 421 Not now"]
 }
 
+test "a name that's any part of a code or an IPv4 address gets the same template as anyone" {
+  reply = each(
+    "550 5.1.10 User NAME unknown at [192.0.2.1]",
+    "550-5.1.10 <NAME> at 192.0.2.1:x.\n550 5.1.10 for NAME.",
+    "NAME said: 550: (#5.1.10) ip=<192.0.2.1>",
+    "Got '550 5.1.10' for NAME from x-192.0.2.1... NAME",
+  )
+  usual = templates_of([("ann", reply.replace("NAME", "ann"))])[0]
+  for value in ["550", "5.1.10", "192.0.2.1"] {
+    for start in 0..value.size {
+      for end in start + 1..=value.size {
+        name = value[start..end]
+        if name == "." { continue }  // That would be masked at the end of each sentence.
+
+        // A code or an IP address is never the bare name, so such a recipient gets its address.
+        is_whole = name == value or ["5.1.1", "92.0.2.1", "2.0.2.1"].has(name)
+        mention = if is_whole { "{name}@x.example" } else { copy name }
+        found = templates_of([(name, reply.replace("NAME", mention))])[0]
+        expect found.text == usual.text
+        expect found.earliest.reply == usual.earliest.reply
+      }
+    }
+  }
+}
+
 test "a known reply is never new, and another one is, whoever they're sent to" {
   reply = "550 5.1.1 No such user at mail.x.example[192.0.2.1], see https://x.example/info"
   var known = Known.empty()

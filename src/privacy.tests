@@ -70,6 +70,18 @@ test "the recipient's name is masked where it stands alone" {
   expect hide("recipient@x.example", "recipient@x.example") == "<recipient>"
 }
 
+test "a numeric name is masked wherever it's in no code or IPv4 address" {
+  (name, reply, masked) = each(
+    ("1", "550 1.1 1.2.3 5.9.1 1.2.3.256", "550 N.N N.2.3 5.9.N N.2.3.256"),
+    ("1", "550 1.2.3.4.5 v5.1.1 5.1.1x 1...5.1.1-1", "550 N.2.3.4.5 v5.N.N 5.N.1x N...5.1.1-N"),
+    ("421", "550 said: 421 or '421 x'", "550 said: N or 'N x'"),
+    ("421", "User 421 said: 421 x", "User N said: 421 x"),
+    ("ann.5.1.1", "550 5.1.1 ann.5.1.1", "550 5.1.1 N"),
+    ("1+192.0.2.1", "550 1+192.0.2.1 at 192.0.2.1", "550 N at 192.0.2.1"),
+  )
+  expect hide(reply, "{name}@x.example") == masked.replace("N", recipient_mask)
+}
+
 table Spelling | text: Str {
   plain        | "zq.vk@x.example"
   upper        | "ZQ.VK@X.EXAMPLE"
