@@ -67,6 +67,9 @@
   recipient's bare name masked.
 - A template's example is its earliest reply. Every address in it is masked, and so is the
   recipient's name alone. Domains, IPs and a person's name that isn't in the address are shown.
+- The reply's code, a status code and an IPv4 address are never taken for the bare name, in whole or
+  part. A numeric name is masked in any other number, such as `1.2.3` or `v5.1.1`. A name that has
+  more than digits and dots, such as `ann.5.1.1`, is masked wherever it stands.
 - An `@` may be written as `%40`, `&#64;` or one of the other ways in src/privacy.stet. The
   recipient's name is also masked straight after an escape, as in `%3Cann%3E`.
 - A log may give a recipient as `<ann@x.example>`, `Ann Lee <ann@x.example>`,
