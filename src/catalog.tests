@@ -65,6 +65,26 @@ test "one recipient's name isn't put back in a template that others share" {
   ]) == ["2 unclassified: 550 <recipient> is gone", "1 unclassified: 550 mail is gone"]
 }
 
+type Name = ann | mail
+type Mentions = List<(Name, Name)> where it.size <= 6
+
+// Each mention is a recipient, and the word that its reply has where a name could be.
+test "in any order, a word is put back just if all that had it masked had the same one" (
+  mentions: Mentions,
+) {
+  masked = Set.of(mentions.filter(((to, word)) => to == word).map(((_, word)) => word)).keys()
+  is_put_back = masked.size == 1 and mentions.any(((to, word)) => to != word and word == masked[0])
+  var pairs = Map<Text, Int>()
+  for (to, word) in mentions {
+    pairs.increment(if to == word and not is_put_back { "<recipient>" } else { word.name })
+  }
+
+  replies = mentions.map(((_, word)) => "550 {word.name} is refused")
+  refusals = List.filled_by(mentions.size, at => (mentions[at].0.name, replies[at][..]))
+  expect summary(refusals).sorted()
+    == pairs.map((word, count) => "{count} unclassified: 550 {word} is refused").sorted()
+}
+
 // What may come before a reply's code, and how it reads in a template.
 table Lead  | text: Str               | shown: Str {
   nothing   | ""                      | ""

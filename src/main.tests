@@ -241,6 +241,27 @@ test "a numeric name doesn't garble the codes or an IP address" with scenarios {
   })
 }
 
+test "a name is put back only if every reply of its shape had it" with scenarios {
+  with_tool(() => {
+    log = log_of("bounced", [
+      ("ann@x.example", "550 ann is refused"),
+      ("mail@x.example", "550 mail is refused"),
+      ("bob@x.example", "550 mail is refused"),
+    ])
+    expect printed_templates(log) == """
+      none
+
+      UNCLASSIFIED TEMPLATES
+      550 <recipient> is refused
+          no code or phrase gives a cause
+          2 pairs, 2 refusals, first at 2027-01-07T09:00:00.000Z
+      550 mail is refused
+          no code or phrase gives a cause
+          1 pair, 1 refusal, first at 2027-01-07T09:02:00.000Z
+      """
+  })
+}
+
 test "the team's rules replace the default ones" with scenarios {
   with_tool(() => {
     log = bounces(["550 ann@x.example is over quota", "550 error S3150"])
