@@ -1,29 +1,5 @@
 # Notes
 
-## Open questions
-- **What does the log look like?** SPEC.md gives no format. The command reads CSV with named columns.
-- **Is mail that got through after a refusal "trouble"?** It's taken to be, since that's how a
-  slowdown shows. It's counted as delayed, apart from mail that failed.
-- **May a team's phrase overrule a code?** It may not, since SPEC.md says that conflicting evidence
-  leaves a template unclassified. So a provider that misuses a code stays unclassified.
-- **How wary of the sender should it be?** Very: "5.1.1 User unknown, ask postmaster@…" is left
-  unclassified, because that address could be the sender's. The words that hint at the sender are in
-  src/diagnosis.stet, and a rules file can't remove them. They haven't met a real log.
-- **Should a bare name be masked in a reply to someone else?** It isn't. If "user ann unknown" is
-  sent to bob, "ann" can't be told from a fixed word, and is printed and remembered, even if ann is
-  another recipient in the log. Masking every recipient's name everywhere would let a recipient
-  called "user" erase that word from all templates.
-- **Should examples show links and ids?** They do, so an address in base64 inside one is printed, as
-  is a bare name that's spelled with escapes. Masking them would hide the link that explains a block.
-- **May non-ASCII text touch the start of an address?** It's masked as part of the name, since it
-  could be. So `“ann@x.example”` and `用户ann@x.example` count as another address, and that text is
-  no evidence. Showing it would classify more replies, but weaken what's proved about masking.
-- **Which of two refusals at the same moment is blamed?** If they rank the same, the later row is,
-  since a log is usually in order. So reordering or repeating such rows can change a pair's cause,
-  though not its outcome. The alternative is a fixed order of causes.
-- **Is a reply new if a known `<*>` covers it, but its cause differs?** It isn't, since the known
-  file has no causes. So "mailbox is `<*>`" keeps "mailbox is full" from being shown as new.
-
 ## Rules that must always hold
 1. Each message and recipient pair has one final outcome, however many retries it took, and is
    counted once in each table of totals. Two different pairs are never taken for one.
@@ -35,6 +11,23 @@
 6. A digest that left out some of the log says so.
 
 ## Other rules
+- Mail that got through after a refusal counts as trouble, since that's how a slowdown shows. It's
+  delayed, and is counted apart from mail that failed.
+- A team's phrase never overrules a code, so a provider that misuses a code stays unclassified.
+- Any address but the recipient's could be the sender's, so "5.1.1 User unknown, ask postmaster@…"
+  is unclassified. The words that hint at the sender are in src/diagnosis.stet, and a rules file
+  can't remove them.
+- Only a reply's own recipient has its bare name masked, or a recipient called "user" would erase
+  that word from all templates. So "user ann unknown", sent to bob, is printed and remembered.
+- A masked name is put back as a fixed word only if every reply of that shape had the same word
+  there, and another recipient got that wording too.
+- Examples show links and ids, since a link may explain a block. An address in base64 inside one is
+  shown with it, as is a bare name that's spelled with escapes.
+- Non-ASCII text that touches the start of an address could be part of its name. So it's masked with
+  it, and is no evidence, and the whole counts as another address.
+- Of two refusals that rank the same at the same moment, the later row is blamed. So reordering or
+  repeating such rows can change a pair's cause, though not its outcome.
+- The known file has no causes, so a reply that a known `<*>` covers isn't new, whatever its cause.
 - Recipients, providers and phrases ignore case. Customers and message ids don't.
 - Of a pair's statuses at the same moment, a bounce beats an expiry, which beats a delivery.
 - A pair belongs to the customer and provider of the refusal that's blamed, or else of its delivery.

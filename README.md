@@ -66,6 +66,15 @@ bare names in its reply may be printed.
   times that of the unaffected, who have 20 pairs or more, and else it's *unclear*. An affected pool
   is listed as unclear too.
 
+## Limits
+- A bare name in a reply to someone else is printed, as when "user ann unknown" is sent to bob. So is
+  an address in base64, or a bare name that's spelled with escapes.
+- Non-ASCII text that touches the start of an address is masked with it, as in `“ann@x.example”` or
+  `用户ann@x.example`. That counts as another address, so such a bad address stays unclassified.
+- Of two equal refusals at the same moment, the later row is blamed.
+- A wording that a known `<*>` covers isn't shown as new, though it's counted under its own cause.
+  So "mailbox is `<*>`" keeps "mailbox is full" from being shown as new.
+
 ## What's proved, and what's tested
 Proved, for every input:
 - **Pairs.** Two attempts share a pair exactly when they have the same message id and recipient. An
