@@ -11,7 +11,6 @@ const value_bytes = ascii_set_where(c => {
   c is 'a'..='z' | 'A'..='Z' | '0'..='9' | '.' | '-' | '_' | '+' | ':' | '/' | '='
 })
 
-const white_space = ascii_set_where(c => c.is_space())
 const sentence_marks = ascii_set(".-:/")
 const field_separators = ascii_set(":/=")
 const after_url = ascii_set(".,;:)]'\"")
@@ -48,11 +47,13 @@ fn add_words(edit shape: Text, text: Str) {
   claim if not (old shape).has('@') and not text.has('@') { not shape.has('@') }
 
   var previous: Str? = none
-  for word in text.split_in(white_space) {
-    if previous is not none { shape.push(' ') }
+  for word in text.words() {
+    if previous is not none or text.starts_with(" ") { shape.push(' ') }
     if codes.is_plain_code(word, previous) { shape.add(word) } else { add_word(edit shape, word) }
     previous = word
   }
+
+  if text.ends_with(" ") { shape.push(' ') }
 }
 
 fn add_word(edit shape: Text, word: Str) {
