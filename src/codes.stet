@@ -2,6 +2,7 @@
 import ./causes { Clue, Sign }
 
 const code_size = 3
+const first_digits = ascii_set("45")
 
 // An enhanced status code (RFC 3463), such as 5.1.1.
 pub data StatusCode { class: Int, subject: Int, detail: Int }
@@ -129,9 +130,18 @@ pub fn after_code(word: Str) -> Str {
 
 // Whether the line has more that could be codes than its own code and one status code.
 pub fn has_other_code(line: Str) -> Bool {
-  words = line.words().list()
-  words.count(word => code_start(word) is not none) > Int(find_reply_code(line) is not none)
-    or words.count(word => StatusCode.parse(word) is not none) > 1
+  var codes = 0, status_codes = 0, rest = line
+
+  // Nearly every refusal is asked this, so only the words with a 4 or a 5 are looked at.
+  while rest.find_in(first_digits) is some(at) {
+    start = (rest[..at].find_last(' ') else -1) + 1
+    end = at + rest[at..].find_or_end(' ')
+    codes += Int(code_start(rest[start..end]) is not none)
+    status_codes += Int(StatusCode.parse(rest[start..end]) is not none)
+    rest = rest[end..]
+  }
+
+  codes > Int(find_reply_code(line) is not none) or status_codes > 1
 }
 
 // Leaves out all that could be a code, and the repeats of every status code.
