@@ -39,7 +39,7 @@ and a pair's retries may be spread over several logs.
 | `message_id`, `recipient` | Together they're a *pair*, which is what the totals count. |
 | `customer` | Who sent it. |
 | `status` | `delivered` (or `sent`), `deferred`, `bounced` or `expired`. |
-| `reply` | What the server said, with its codes. It may be empty, or span lines. |
+| `reply` | What the server said, with its codes. It may be empty, or span lines. `\n`, `\r` and `\t` count as white space, unless the letter starts the recipient's name. |
 | `provider` | Optional. Without it, the provider is the recipient's domain or that domain's group. |
 
 A row is for one recipient. If its `recipient` has an `@` on each side of a comma or a semicolon,
@@ -86,18 +86,18 @@ Proved, for every input:
 - **Classifying.** A reply is never classed as a bad address if its words hold a policy code, a code
   or a rule's phrase for a blocked sender, or one of the listed hints of the sender, or if it has an
   address that was masked as `<address>`. It's unclassified if its status codes and phrases name two
-  causes. The proof starts from the words: unwrapping and splitting a reply, reading a code or the
-  rules file, telling a code from a cited section of an RFC, and telling the recipient's address
-  from another are only tested. So is the list of hints, with a reply for each, and that a plain
-  reply does get its cause. A refusal of the sender that has none of these signs can't be told from
-  a bad address.
+  causes. The proof starts from the words: reading escaped line breaks, unwrapping and splitting a
+  reply, finding a phrase that a line break splits, reading a code or the rules file, telling a code
+  from a cited section of an RFC, and telling the recipient's address from another are only tested.
+  So is the list of hints, with a reply for each, and that a plain reply does get its cause. A
+  refusal of the sender that has none of these signs can't be told from a bad address.
 - **Masking.** Each `@` in a reply is masked, along with the run of letters, digits, `.-_+` and
   non-ASCII characters before it. That goes for the other ways to write an `@` that are listed in
   src/privacy.stet, such as `%40`. Templates are made only from masked replies. No example or
   template holds an `@`, the printed lists of templates hold none unless a rule's phrase does, and
   the text that's worked out for the known file holds none unless the file did. Masking a name with
   other characters, or the recipient's name where it stands alone, is only tested. So are the list
-  of ways to write an `@`, and that the rest of a reply is kept.
+  of ways to write an `@`, and that the rest of a reply is kept, with its codes and IPv4 addresses.
 - **Whose problem.** Given each customer's counts, the findings are exactly those of the rule above,
   with the right figures, and none is left out. So trouble is provider-wide only if at least two
   customers reach the threshold, and is one customer's only if another is unaffected. If some are
@@ -106,8 +106,9 @@ Proved, for every input:
   provider and cause, and naming the customer, are only tested.
 - **Bad rows.** If a row is rejected, as CSV or as an attempt, the digest says INCOMPLETE. A run that
   doesn't fail exits with 1 exactly then. No digest is printed if reading a log failed. That each
-  line reaches the reader, the number of bad rows, and finding the next row after one, are only
-  tested. Damage that leaves a valid log, as when it's cut off between rows, can't be noticed.
+  line reaches the reader, noticing several recipients, the number of bad rows, and finding the next
+  row after one, are only tested. Damage that leaves a valid log, as when it's cut off between rows,
+  can't be noticed.
 - **Files.** No file is written without `--remember`, or before the digest has been printed.
 
 The proofs are about runs that don't panic. Overflow and indexes are checked at run time, and so is

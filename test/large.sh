@@ -31,3 +31,16 @@ for at, piece in enumerate(pieces):
 END
 "$PROGRAM" long.csv > out
 grep -q '^13 attempts' out
+
+# The same for escapes, quoted codes and numeric names, and for recipients of megabytes.
+python3 - > long.csv <<'END'
+print("time,message_id,recipient,customer,status,reply")
+pieces = ["\\n", "\\r\\n", "\\nancy", "'421 ", "'", "550:", "1.", "1 ", "5.1.1 1.2.3.4 "]
+for at, piece in enumerate(pieces):
+    for name in ["nancy", "1"]:
+        print(f'2027-01-07T09:00:00Z,m{at},{name}@x.example,acme,bounced,"5.1.1 {piece * 300000}"')
+for piece in ["(", "()", '\\""', "@"]:
+    print(f'2027-01-07T09:00:00Z,m,"a@b ""{piece * 1000000} (c) d@x.example",acme,delivered,ok')
+END
+"$PROGRAM" long.csv > out
+grep -q '^22 attempts' out
