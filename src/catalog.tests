@@ -115,6 +115,7 @@ test "a number that stands anywhere else isn't a code" {
     "Queue 421: closed",
     "Over 1'421 a day",
     `Queue "a"421 is closed`,
+    "550 421 a day",
     "550 Server returned '421 Not now'",
     "Server returned '550 No' and then '421: Not now'",
   )

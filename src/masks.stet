@@ -34,23 +34,23 @@ pub fn shape_of(reply: Redacted) -> Text {
   claim not result.has('@')
 
   text = reply.text
-  (start, end) = codes.find_reply_code(text) else (0, 0)
+  (start, end) = codes.find_reply_code(text) else (text.size, text.size)
   var shape = ""
-  add_words(edit shape, text[..start])
+  add_words(edit shape, text[..start], none)
   shape.add(text[start..end])
-  add_words(edit shape, text[end..])
+  add_words(edit shape, text[end..], text[start..end])
   shape
 }
 
 // A space at either end of the text is kept.
-fn add_words(edit shape: Text, text: Str) {
+fn add_words(edit shape: Text, text: Str, word_before: Str?) {
   claim if not (old shape).has('@') and not text.has('@') { not shape.has('@') }
 
-  var previous: Str? = none
+  var previous = word_before, needs_space = text.starts_with(" ")
   for word in text.words() {
-    if previous is not none or text.starts_with(" ") { shape.push(' ') }
+    if needs_space { shape.push(' ') }
     if codes.is_plain_code(word, previous) { shape.add(word) } else { add_word(edit shape, word) }
-    previous = word
+    (previous, needs_space) = (word, true)
   }
 
   if text.ends_with(" ") { shape.push(' ') }
