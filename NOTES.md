@@ -1,5 +1,10 @@
 # Notes
 
+## Open questions
+- Should mail that fails for another cause count toward an incident's recovery? The ticket says to
+  count "all their pairs", so it does. A block whose wording changes to an unclassified one is
+  therefore called over, and an unclassified incident opens.
+
 ## Rules that must always hold
 1. Each message and recipient pair has one final outcome, however many retries it took, and is
    counted once in each table of totals. Two different pairs are never taken for one.
@@ -9,6 +14,10 @@
 4. Recipient addresses are masked in every printed example, and in every template, printed or saved.
 5. One customer's trouble is never called a provider-wide problem.
 6. A digest that left out some of the log says so.
+7. Each finding is in exactly one incident, and no pair's trouble is counted in two, however its
+   retries are spread over windows or logs.
+8. An incident is never called over until 20 later pairs of its own customers show that.
+9. One customer's trouble is never a provider-wide incident.
 
 ## Other rules
 - Mail that got through after a refusal counts as trouble, since that's how a slowdown shows. It's
@@ -77,3 +86,10 @@
   counted. A run that left out bad rows still remembers its templates.
 - Bytes that aren't UTF-8, and control characters, are shown as U+FFFD. Ids, recipients, customers
   and providers that differ only there are still different.
+- A provider-wide finding adds nothing to a customer's or the pool's incident, nor theirs to a
+  provider-wide one. So one outage may be several incidents, and each recovers by itself.
+- A customer of the pool's incident stays one, and counts toward its recovery, even in a window
+  where it sends too much to be pooled.
+- A customer who reaches the threshold with too few pairs to be affected adds nothing to a recovery,
+  and doesn't restart it either.
+- An incident that's over stays over, and later trouble opens another.
