@@ -22,7 +22,11 @@ pub data Event {
 
 // `ending` is the attempt that settles the pair's outcome, and `refusal` is the one that's blamed
 // for its trouble.
-pub type Pair { pub readonly ending: Event, pub readonly refusal: Event? }
+pub type Pair {
+  pub readonly first_tried: Moment,
+  pub readonly ending: Event,
+  pub readonly refusal: Event?,
+}
   claim if @refusal is some(event) {
     event.status != :delivered
   } else {
@@ -43,10 +47,14 @@ fn blame_rank(event: Event) -> (Bool, Bool, Moment) {
 }
 
 pub fn Pair.new(first: Event) -> Pair {
-  Pair { ending: first, refusal: if first.status == :delivered { none } else { first } }
+  claim result.first_tried == first.at
+
+  refusal: Event? = if first.status == :delivered { none } else { first }
+  Pair { first_tried: first.at, ending: first, refusal }
 }
 
 pub fn Pair.after(self, event: Event) -> Pair {
+  claim result.first_tried == min(@first_tried, event.at)
   claim result.ending == @ending or result.ending == event
   claim result.refusal == @refusal or result.refusal == event
   claim (result.refusal is none) == (@refusal is none and event.status == :delivered)
@@ -61,7 +69,11 @@ pub fn Pair.after(self, event: Event) -> Pair {
   ending = if ending_rank(event) > ending_rank(@ending) { event } else { @ending }
   is_blamed = event.status != :delivered
     and (@refusal is not some(blamed) or blame_rank(event) >= blame_rank(blamed))
-  Pair { ending, refusal: if is_blamed { event } else { @refusal } }
+  Pair {
+    first_tried: min(@first_tried, event.at),
+    ending,
+    refusal: if is_blamed { event } else { @refusal },
+  }
 }
 
 pub fn Pair.outcome(self) -> Outcome {

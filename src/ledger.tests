@@ -53,6 +53,11 @@ test "trouble belongs to the provider that refused" {
   expect pair_of([delivery]).route() == route_to(1)
 }
 
+test "a pair was first tried at its earliest attempt, wherever that is in the log" {
+  events = [event_at(2, :bounced), event_at(1, each(Status.all)), event_at(3, :deferred)]
+  expect pair_of(events).first_tried == Moment.from_seconds(1)
+}
+
 test "a log that's read backward, or twice, has the same outcome" (
   first: (Second, Status),
   rest: List<(Second, Status)>,
