@@ -12,13 +12,13 @@ const own_trouble_factor = 3
 
 pub data Tally { pairs: Int, troubled: Int }
 
-type Standing = affected | clear | too_few
+pub type Standing = affected | clear | too_few
 
-fn Tally.reaches(self, threshold: Percent) -> Bool {
+pub fn Tally.reaches(self, threshold: Percent) -> Bool {
   @troubled > 0 and @troubled * 100 >= @pairs * threshold
 }
 
-fn Tally.standing(self, threshold: Percent) -> Standing {
+pub fn Tally.standing(self, threshold: Percent) -> Standing {
   if @reaches(threshold) {
     if @troubled >= min_troubled_to_be_affected { :affected } else { :too_few }
   } else {
