@@ -3,11 +3,14 @@ import ./attempts { Attempt }
 import ./catalog { Catalog, ShapeId, Template }
 import ./causes { Cause }
 import ./diagnosis
+import ./incidents { Incident }
+import ./judgments { Subject }
 import ./known { Known }
 import ./ledger { CustomerId, Event, Ledger, PairKey, ProviderId, Route }
 import ./rules { Rules }
 import ./scope { Finding, Percent, Tally }
 import ./totals { Counts }
+import ./windows { Minutes, Span }
 
 pub data Period { first: Moment, last: Moment }
 
@@ -17,6 +20,23 @@ pub data Group { name: Text, counts: Counts }
 // A cause of trouble at a provider. `customer` is none unless the finding is about just one.
 pub data Problem { provider: Text, cause: Cause, customer: Text?, finding: Finding }
 
+// Whose an incident is. It's one customer's if any of its findings said so.
+pub type Whose =
+  | provider_wide(customers: Int)
+  | one_customer(Text)
+  | unclear(Text)
+  | small_customers
+
+pub data IncidentSummary {
+  provider: Text,
+  cause: Cause,
+  whose: Whose,
+  is_over: Bool,
+  span: Span,
+  tally: Tally,
+  troubled: Counts,
+}
+
 // Each list has the most trouble first.
 pub data Digest {
   attempts: Int,
@@ -25,6 +45,7 @@ pub data Digest {
   total: Counts,
   causes: List<(Cause, Counts)>,
   problems: List<Problem>,
+  incidents: List<IncidentSummary>?,  // This is none unless they were asked for.
   providers: List<Group>,
   customers: List<Group>,
   templates: List<Template>,
@@ -93,7 +114,7 @@ spec fn stands_for(event: Event, attempt: Attempt, rules: Rules) -> Bool {
       or event.verdict == diagnosis.diagnose(attempt.reply, attempt.recipient, rules).verdict)
 }
 
-pub fn Intake.digest(self, threshold: Percent, known: Known?) -> Digest {
+pub fn Intake.digest(self, threshold: Percent, known: Known?, window: Minutes? = none) -> Digest {
   claim result.bad_rows == @bad_rows
 
   Digest {
@@ -103,6 +124,7 @@ pub fn Intake.digest(self, threshold: Percent, known: Known?) -> Digest {
     total: totals.count_by(@ledger.pairs, _ => true).get(true) else Counts.new(),
     causes: @ranked_causes(),
     problems: @problems(threshold),
+    incidents: window.map(minutes => @incidents(minutes, threshold)),
     providers: ranked(
       totals.count_by(@ledger.pairs, pair => u32(pair.route().provider)),
       @providers,
@@ -160,6 +182,77 @@ fn problems_at(
 
     Problem { provider, cause, customer, finding }
   })
+}
+
+fn Intake.incidents(self, minutes: Minutes, threshold: Percent) -> List<IncidentSummary> {
+  var summaries = List<IncidentSummary>()
+  for provider, positions in @positions_by_provider() {
+    var pairs = positions.map(position => @ledger.pairs.value_at(position))
+    pairs.sort_by(pair => pair.first_tried)
+    by_window = windows.split(pairs, minutes)
+    for cause in Cause.all {
+      judged = by_window.map(window => judgments.judge(window, cause, threshold))
+      for (subject, found) in incidents.find(judged, threshold) {
+        for incident in found { summaries.push(@summary(provider, cause, subject, incident)) }
+      }
+    }
+  }
+
+  summaries.sort_by(it => {
+    (-it.tally.troubled, it.span.start, it.provider[..], Int(it.cause), it.whose.rank())
+  })
+
+  summaries
+}
+
+// With these, only one provider's pairs have to be copied at a time.
+fn Intake.positions_by_provider(self) -> Map<ProviderId, List<Int>> {
+  List
+    .filled_by(@ledger.pairs.size, position => position)
+    .group_by(position => @ledger.pairs.value_at(position).route().provider)
+}
+
+fn Intake.summary(
+  self,
+  provider: ProviderId,
+  cause: Cause,
+  subject: Subject,
+  incident: Incident,
+) -> IncidentSummary {
+  var troubled = Counts.new()
+  for finding in incident.findings {
+    for pair in finding.troubled { troubled.add(pair) }
+  }
+
+  IncidentSummary {
+    provider: @providers.name(u32(provider)),
+    cause,
+    whose: @whose(subject, incident),
+    is_over: incident.is_over(),
+    span: incident.span,
+    tally: scope.sum(incident.findings.map(finding => finding.tally)),
+    troubled,
+  }
+}
+
+fn Intake.whose(self, subject: Subject, incident: Incident) -> Whose {
+  match subject {
+    :provider => :provider_wide(incident.customers.size)
+    :customer(customer) => {
+      name = @customers.name(u32(customer))
+      stood_out = incident.findings.any(finding => finding.scope is :one_customer(_))
+      if stood_out { :one_customer(name) } else { :unclear(name) }
+    }
+    :pool => :small_customers
+  }
+}
+
+fn Whose.rank(self) -> (Int, Str) {
+  match self {
+    :provider_wide(_) => (0, "")
+    :one_customer(name) | :unclear(name) => (1, name)
+    :small_customers => (2, "")
+  }
 }
 
 fn ranked(counts_by_id: Map<u32, Counts>, names: Names) -> List<Group> {

@@ -9,6 +9,7 @@ import ./known { Known }
 import ./report { Top }
 import ./rules { Rules }
 import ./scope { Percent }
+import ./windows { Minutes }
 
 const max_bad_rows_shown = 10
 
@@ -20,9 +21,10 @@ data Options {
   remember: Bool,           // add this run's templates to the --known file, creating it if need be
   threshold: Percent = 10,  // the percentage of a customer's pairs at which it's affected
   top: Top = 10,            // how many entries each list shows
+  incidents: Minutes?,      // show incidents, judging the mail in windows of this many minutes
 } where not remember or known is not none, "--remember needs --known"
 
-Options is cli.Cli { logs as "LOG" }
+Options is cli.Cli { logs as "LOG", incidents as "--incidents MINUTES" }
 
 // The ways that a run can fail. Each one holds the message for the user.
 type Failure = bad_input(Text) | write_failed(Text)
@@ -142,7 +144,7 @@ fn run(options: Options) -> u8 {
   if options.logs.is_empty() { read_log(edit intake, none) }
   for log in options.logs { read_log(edit intake, log.file()) }
 
-  digest = intake.digest(options.threshold, known)
+  digest = intake.digest(options.threshold, known, window: options.incidents)
   print_digest(report.render(digest, options.top))
   if options.remember and options.known is some(file) { remember(file, digest.templates) }
 

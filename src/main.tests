@@ -517,3 +517,167 @@ test "a damaged log is digested or refused, and no recipient is printed" (
     expect not (result.stdout + result.stderr).contains("ann@")
   })
 }
+
+// The ends of rows, each with a status and a reply.
+const sent = "sent,"
+const blocklisted = "bounced,550 5.7.1 Client 192.0.2.7 is blocklisted"
+const poor_reputation = "bounced,554 5.7.1 Poor reputation"
+const no_user = "bounced,550 5.1.1 User unknown"
+const slowed = "deferred,421 4.7.0 Too many connections"
+const not_today = "bounced,554 Not today"
+
+// A row for each message from `first` to `last`, at a time on 2027-01-07.
+fn rows(first: Int, last: Int, clock: Str, domain: Str, customer: Str, ending: Str) -> Text {
+  var text = ""
+  for number in first..=last {
+    text.add("2027-01-07T{clock},m{number},ann@{domain},{customer},{ending}\n")
+  }
+
+  text
+}
+
+// Returns the section's lines, and checks that the option changes nothing else.
+fn printed_incidents(minutes: Int, log: Str, options: Str = "", exit_code: u8 = 0) -> Text {
+  result = run_command("--incidents {minutes} {options}", input: header + log)
+  expect result.exit_code == exit_code
+  (before, some(rest)) = result.stdout.cut_text("\nINCIDENTS\n") else panic("there's no section")
+  (lines, some(after)) = rest.cut_text("\n\n") else panic("another section follows")
+  expect after.starts_with("TROUBLE BY PROVIDER\n")
+  expect run_command(options, input: header + log)
+    == CommandResult { ..result, stdout: "{before}\n{after}" }
+  lines
+}
+
+test "a provider's block of two hours is one incident, which later mail ends" with scenarios {
+  with_tool(() => {
+    log = rows(1, 2, "08:59:59Z", "outlook.com", "acme", sent)
+      + rows(3, 8, "09:00:00Z", "outlook.com", "acme", blocklisted)
+      + rows(9, 13, "09:30:00Z", "outlook.com", "birch", blocklisted)
+      + rows(14, 16, "09:40:00Z", "outlook.com", "birch", sent)
+      + rows(17, 21, "10:10:00Z", "outlook.com", "acme", blocklisted)
+      + rows(22, 26, "10:59:59Z", "outlook.com", "cobalt", poor_reputation)
+      + rows(27, 33, "11:00:00Z", "outlook.com", "acme", sent)
+      + rows(34, 38, "11:30:00Z", "outlook.com", "birch", sent)
+      + rows(39, 46, "15:00:00Z", "outlook.com", "cobalt", sent)
+    write_file(
+      "seen",
+      "# bounce-digest known templates, version 1\n550 5.7.1 Client <ip> is blocklisted\n",
+    )
+    expect printed_incidents(60, log, "--known seen") == """
+      microsoft, blocked sender, provider-wide (3 customers), over
+          2027-01-07T09:00:00.000Z to 2027-01-07T11:00:00.000Z
+          21 of 24 (87.5%): 21 bounced, 0 expired, 0 waiting, 0 delayed
+      """
+  })
+}
+
+test "a pair's trouble is in the window of its first attempt, in any log" with scenarios {
+  with_tool(() => {
+    late = rows(1, 5, "09:45:00Z", "yahoo.com", "acme", slowed)
+      + rows(1, 5, "10:20:00Z", "yahoo.com", "acme", sent)
+      + rows(6, 8, "10:05:00Z", "yahoo.com", "birch", slowed)
+      + rows(9, 9, "13:00:00Z", "yahoo.com", "birch", "expired,")
+      + rows(10, 10, "09:50:00Z", "yahoo.com", "birch", sent)
+      + rows(11, 11, "11:00:00Z", "yahoo.com", "birch", no_user)
+    early = rows(1, 5, "14:50:00+05:45", "yahoo.com", "acme", slowed)
+      + rows(6, 8, "09:29:00Z", "yahoo.com", "birch", slowed)
+      + rows(9, 10, "09:10:00Z", "yahoo.com", "birch", slowed)
+      + rows(11, 11, "09:15:00Z", "yahoo.com", "birch", slowed)
+    write_file("late.csv", header + late)
+    write_file("early.csv", header + early)
+    expect printed_incidents(30, "", each("late.csv early.csv", "early.csv late.csv")) == """
+      yahoo, slowdown, provider-wide (2 customers), open
+          2027-01-07T09:00:00.000Z to 2027-01-07T09:30:00.000Z
+          10 of 11 (90.9%): 0 bounced, 1 expired, 3 waiting, 6 delayed
+      """
+  })
+}
+
+test "a customer's incident goes on until 20 pairs follow its last finding" with scenarios {
+  with_tool(() => {
+    log = rows(1, 5, "09:00:00Z", "gmail.com", "birch", no_user)
+      + rows(6, 24, "10:00:00Z", "gmail.com", "birch", sent)
+      + rows(25, 29, "11:00:00Z", "gmail.com", "birch", no_user)
+      + rows(30, 49, "11:00:00Z", "gmail.com", "acme", sent)
+      + rows(50, 50, "12:00:00Z", "gmail.com", "birch", sent)
+      + rows(51, 55, "13:00:00Z", "gmail.com", "birch", no_user)
+      + rows(56, 74, "14:00:00Z", "gmail.com", "birch", sent)
+      + rows(75, 75, "14:00:00Z", "gmail.com", "birch", no_user)
+      + rows(76, 81, "15:00:00Z", "gmail.com", "birch", no_user)
+    expect printed_incidents(60, log) == """
+      google, bad address, one customer (birch), over
+          2027-01-07T09:00:00.000Z to 2027-01-07T14:00:00.000Z
+          15 of 15 (100.0%): 15 bounced, 0 expired, 0 waiting, 0 delayed
+      google, bad address, unclear (birch), open
+          2027-01-07T15:00:00.000Z to 2027-01-07T16:00:00.000Z
+          6 of 6 (100.0%): 6 bounced, 0 expired, 0 waiting, 0 delayed
+      """
+  })
+}
+
+test "mail from other customers, or to other providers, ends no incident" with scenarios {
+  with_tool(() => {
+    log = rows(1, 5, "09:00:00Z", "outlook.com", "acme", blocklisted)
+      + rows(6, 10, "09:00:00Z", "outlook.com", "birch", blocklisted)
+      + rows(11, 30, "10:00:00Z", "outlook.com", "cobalt", sent)
+      + rows(31, 36, "10:00:00Z", "outlook.com", "birch", blocklisted)
+      + rows(37, 37, "10:00:00Z", "outlook.com", "birch", sent)
+      + rows(38, 56, "10:00:00Z", "outlook.com", "acme", sent)
+      + rows(57, 57, "10:00:00Z", "gmail.com", "acme", sent)
+    expect printed_incidents(60, log) == """
+      microsoft, blocked sender, provider-wide (2 customers), open
+          2027-01-07T09:00:00.000Z to 2027-01-07T10:00:00.000Z
+          10 of 10 (100.0%): 10 bounced, 0 expired, 0 waiting, 0 delayed
+      microsoft, blocked sender, one customer (birch), open
+          2027-01-07T10:00:00.000Z to 2027-01-07T11:00:00.000Z
+          6 of 7 (85.7%): 6 bounced, 0 expired, 0 waiting, 0 delayed
+      """
+  })
+}
+
+test "the pool's incident comes after a named customer's, and --top limits them" with scenarios {
+  with_tool(() => {
+    log = rows(1, 3, "23:00:00Z", "x.example", "elm", not_today)
+      + rows(4, 6, "23:59:00Z", "x.example", "fir", "bounced,")
+      + rows(7, 8, "22:30:00Z", "x.example", "gum", sent)
+      + rows(9, 28, "23:00:00Z", "x.example", "acme", sent)
+      + rows(29, 48, "23:00:00Z", "x.example", "birch", sent)
+      + rows(49, 54, "23:00:00Z", "x.example", "zinc", not_today)
+      + rows(55, 60, "23:00:00-01:00", "gmail.com", "acme", "bounced,452 4.2.2 Mailbox full")
+    expect printed_incidents(90, log, "--top 2") == """
+      x.example, unclassified, one customer (zinc), open
+          2027-01-07T22:30:00.000Z to 2027-01-08T00:00:00.000Z
+          6 of 6 (100.0%): 6 bounced, 0 expired, 0 waiting, 0 delayed
+      x.example, unclassified, unclear (small customers), open
+          2027-01-07T22:30:00.000Z to 2027-01-08T00:00:00.000Z
+          6 of 8 (75.0%): 6 bounced, 0 expired, 0 waiting, 0 delayed
+      ... and 1 more
+      """
+  })
+}
+
+test "a window under --threshold, or with too little mail, gives no incident" with scenarios {
+  with_tool(() => {
+    log = rows(1, 5, "09:00:00Z", "gmail.com", "acme", no_user)
+      + rows(6, 11, "09:14:00Z", "gmail.com", "acme", sent)
+      + rows(12, 15, "09:15:00Z", "gmail.com", "acme", no_user)
+    expect printed_incidents(15, log, "--threshold 50") == "none"
+    expect printed_incidents(15, "") == "none"
+  })
+}
+
+test "--incidents only takes a number of minutes that divides a day" with scenarios {
+  with_tool(() => {
+    minutes = each("7", "0", "-60", "2880", "1.5", "60.0", "1h", "0x3c", "99999999999999999999", "")
+    result = run_command("log.csv --incidents {minutes}")
+    expect result.exit_code == 2 and result.stdout.is_empty()
+    expect result.stderr.lines()[0].contains("--incidents")
+  })
+}
+
+test "control characters in an incident's names aren't printed" with scenarios {
+  with_tool(() => {
+    log = rows(1, 5, "09:00:00Z", "x\u{1b}.example", "\"a\n\nb\u{202e}\"", no_user)
+    expect printed_incidents(60, log).lines()[0] == "x�.example, bad address, unclear (a��b�), open"
+  })
+}

@@ -2,7 +2,7 @@
 import unicode
 import ./catalog { Template }
 import ./causes { Cause }
-import ./digest { Digest, Group, Problem }
+import ./digest { Digest, Group, IncidentSummary, Problem, Whose }
 import ./ledger { Outcome }
 import ./scope { Finding, Tally }
 import ./totals { Counts }
@@ -21,7 +21,7 @@ pub fn render(digest: Digest, top: Top) -> Text {
     heading(digest),
     section("FINAL OUTCOMES", outcome_table(digest.total)),
     section("TROUBLE BY CAUSE", cause_table(digest)),
-    section("WHOSE PROBLEM", problem_table(digest.problems, top)),
+    section("WHOSE PROBLEM", problem_table(digest.problems, top)) + incident_section(digest, top),
     section("TROUBLE BY PROVIDER", group_table("provider", digest.providers, top)),
     section("TROUBLE BY CUSTOMER", group_table("customer", digest.customers, top)),
     section("NEW TEMPLATES", new_templates(digest, top)),
@@ -101,6 +101,36 @@ fn scope_and_who(problem: Problem) -> (Text, Text) {
     :one_customer(_) => ("one customer", problem.customer else panic("the digest names it"))
     :unclear(_) => ("unclear", problem.customer else panic("the digest names it"))
     :small_customers(count) => ("unclear", "{count.with_commas()} small customers")
+  }
+}
+
+// This brings its own blank line, since it may be left out.
+fn incident_section(digest: Digest, top: Top) -> Text {
+  incidents = digest.incidents else return ""
+  entries = incidents.first_items(top).map(incident => incident_text(incident))
+  "\n" + section("INCIDENTS", entries.join("") + more_line(incidents.size, top))
+}
+
+fn incident_text(incident: IncidentSummary) -> Text {
+  state = if incident.is_over { "over" } else { "open" }
+  title = "{incident.provider}, {incident.cause.label}, {whose_text(incident.whose)}, {state}"
+  outcomes = troubled_outcomes.map(outcome => {
+    "{incident.troubled.with_outcome(outcome).with_commas()} {outcome.name}"
+  })
+
+  // A table of one cell makes the log's names safe to print, just as they are in the other tables.
+  var text = unicode.format_table([[title]], [])
+  text.add("    {incident.span.start} to {incident.span.end}\n")
+  text.add("    {tally_text(incident.tally)}: {outcomes.join(", ")}\n")
+  text
+}
+
+fn whose_text(whose: Whose) -> Text {
+  match whose {
+    :provider_wide(customers) => "provider-wide ({customers.with_commas()} customers)"
+    :one_customer(name) => "one customer ({name})"
+    :unclear(name) => "unclear ({name})"
+    :small_customers => "unclear (small customers)"
   }
 }
 

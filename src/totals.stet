@@ -16,7 +16,7 @@ pub fn Counts.with_cause(self, cause: Cause) -> Int { @by_cause[Int(cause)] }
 
 pub fn Counts.troubled(self) -> Int { @pairs - @with_outcome(:delivered) }
 
-fn Counts.add(edit self, pair: Pair) {
+pub fn Counts.add(edit self, pair: Pair) {
   @pairs += 1
   @by_outcome[Int(pair.outcome())] += 1
   if pair.cause() is some(cause) { @by_cause[Int(cause)] += 1 }
