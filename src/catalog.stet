@@ -42,6 +42,7 @@ pub type Template {
   pub readonly verdict: Verdict,
   pub readonly refusals: Int,  // Every attempt that was refused this way, including retries.
   pub readonly pairs: Int,     // The pairs whose trouble is blamed on it.
+  pub readonly shapes: List<ShapeId>,
   pub readonly earliest: Example,
   pub readonly is_new: Bool,  // No known template stands for any of its shapes.
 }
@@ -59,13 +60,16 @@ pub fn Catalog.templates(self, blamed: Map<ShapeId, Int>, known: Known) -> List<
         verdict: general.verdict,
         refusals: 0,
         pairs: 0,
+        shapes: [],
         earliest,
         is_new: true,
       }
     })
 
+    id = ShapeId(u32(position))
     template.refusals += refusals
-    template.pairs += blamed.get(ShapeId(u32(position))) else 0
+    template.pairs += blamed.get(id) else 0
+    template.shapes.push(id)
     template.earliest.keep_earlier(earliest.at, earliest.reply, earliest.clues)
     if known.covers(shapes[position].text) { template.is_new = false }
     if with_name is some(usual) and known.covers(usual.text) { template.is_new = false }

@@ -27,6 +27,9 @@ pub type Whose =
   | unclear(Text)
   | small_customers
 
+// How many of an incident's pairs blame a template, which is given by its position in the digest.
+pub data Blame { template: Int, pairs: Int }
+
 pub data IncidentSummary {
   provider: Text,
   cause: Cause,
@@ -35,6 +38,7 @@ pub data IncidentSummary {
   span: Span,
   tally: Tally,
   troubled: Counts,
+  blamed: List<Blame>,
 }
 
 // Each list has the most trouble first.
@@ -117,6 +121,7 @@ spec fn stands_for(event: Event, attempt: Attempt, rules: Rules) -> Bool {
 pub fn Intake.digest(self, threshold: Percent, known: Known?, window: Minutes? = none) -> Digest {
   claim result.bad_rows == @bad_rows
 
+  templates = @templates(known else Known.empty())
   Digest {
     attempts: @attempts,
     bad_rows: @bad_rows,
@@ -124,7 +129,7 @@ pub fn Intake.digest(self, threshold: Percent, known: Known?, window: Minutes? =
     total: totals.count_by(@ledger.pairs, _ => true).get(true) else Counts.new(),
     causes: @ranked_causes(),
     problems: @problems(threshold),
-    incidents: window.map(minutes => @incidents(minutes, threshold)),
+    incidents: window.map(minutes => @incidents(minutes, threshold, templates)),
     providers: ranked(
       totals.count_by(@ledger.pairs, pair => u32(pair.route().provider)),
       @providers,
@@ -133,7 +138,7 @@ pub fn Intake.digest(self, threshold: Percent, known: Known?, window: Minutes? =
       totals.count_by(@ledger.pairs, pair => u32(pair.route().customer)),
       @customers,
     ),
-    templates: @templates(known else Known.empty()),
+    templates,
     has_history: known is not none,
   }
 }
@@ -184,7 +189,13 @@ fn problems_at(
   })
 }
 
-fn Intake.incidents(self, minutes: Minutes, threshold: Percent) -> List<IncidentSummary> {
+fn Intake.incidents(
+  self,
+  minutes: Minutes,
+  threshold: Percent,
+  templates: [Template],
+) -> List<IncidentSummary> {
+  template_of = positions_by_shape(templates)
   var summaries = List<IncidentSummary>()
   for provider, positions in @positions_by_provider() {
     var pairs = positions.map(position => @ledger.pairs.value_at(position))
@@ -193,7 +204,9 @@ fn Intake.incidents(self, minutes: Minutes, threshold: Percent) -> List<Incident
     for cause in Cause.all {
       judged = by_window.map(window => judgments.judge(window, cause, threshold))
       for (subject, found) in incidents.find(judged, threshold) {
-        for incident in found { summaries.push(@summary(provider, cause, subject, incident)) }
+        for incident in found {
+          summaries.push(@summary(provider, cause, subject, incident, template_of))
+        }
       }
     }
   }
@@ -212,16 +225,30 @@ fn Intake.positions_by_provider(self) -> Map<ProviderId, List<Int>> {
     .group_by(position => @ledger.pairs.value_at(position).route().provider)
 }
 
+fn positions_by_shape(templates: [Template]) -> Map<ShapeId, Int> {
+  var positions = Map<ShapeId, Int>()
+  for position, template in templates {
+    for shape in template.shapes { positions[shape] = position }
+  }
+
+  positions
+}
+
 fn Intake.summary(
   self,
   provider: ProviderId,
   cause: Cause,
   subject: Subject,
   incident: Incident,
+  template_of: Map<ShapeId, Int>,
 ) -> IncidentSummary {
-  var troubled = Counts.new()
+  var troubled = Counts.new(), by_template = Map<Int, Int>()
   for finding in incident.findings {
-    for pair in finding.troubled { troubled.add(pair) }
+    for pair in finding.troubled {
+      troubled.add(pair)
+      shape = pair.refusal?.shape else panic("a troubled pair has a refusal, with a shape")
+      by_template.increment(template_of[shape])
+    }
   }
 
   IncidentSummary {
@@ -232,6 +259,9 @@ fn Intake.summary(
     span: incident.span,
     tally: scope.sum(incident.findings.map(finding => finding.tally)),
     troubled,
+    blamed: by_template
+      .map((template, pairs) => Blame { template, pairs })
+      .sorted_by(blame => (-blame.pairs, blame.template)),
   }
 }
 

@@ -567,6 +567,8 @@ test "a provider's block of two hours is one incident, which later mail ends" wi
       microsoft, blocked sender, provider-wide (3 customers), over
           2027-01-07T09:00:00.000Z to 2027-01-07T11:00:00.000Z
           21 of 24 (87.5%): 21 bounced, 0 expired, 0 waiting, 0 delayed
+          16 pairs: 550 5.7.1 Client <ip> is blocklisted
+          5 pairs, new: 554 5.7.1 Poor reputation
       """
   })
 }
@@ -589,6 +591,7 @@ test "a pair's trouble is in the window of its first attempt, in any log" with s
       yahoo, slowdown, provider-wide (2 customers), open
           2027-01-07T09:00:00.000Z to 2027-01-07T09:30:00.000Z
           10 of 11 (90.9%): 0 bounced, 1 expired, 3 waiting, 6 delayed
+          10 pairs: 421 4.7.0 Too many connections
       """
   })
 }
@@ -608,9 +611,11 @@ test "a customer's incident goes on until 20 pairs follow its last finding" with
       google, bad address, one customer (birch), over
           2027-01-07T09:00:00.000Z to 2027-01-07T14:00:00.000Z
           15 of 15 (100.0%): 15 bounced, 0 expired, 0 waiting, 0 delayed
+          15 pairs: 550 5.1.1 User unknown
       google, bad address, unclear (birch), open
           2027-01-07T15:00:00.000Z to 2027-01-07T16:00:00.000Z
           6 of 6 (100.0%): 6 bounced, 0 expired, 0 waiting, 0 delayed
+          6 pairs: 550 5.1.1 User unknown
       """
   })
 }
@@ -628,9 +633,11 @@ test "mail from other customers, or to other providers, ends no incident" with s
       microsoft, blocked sender, provider-wide (2 customers), open
           2027-01-07T09:00:00.000Z to 2027-01-07T10:00:00.000Z
           10 of 10 (100.0%): 10 bounced, 0 expired, 0 waiting, 0 delayed
+          10 pairs: 550 5.7.1 Client <ip> is blocklisted
       microsoft, blocked sender, one customer (birch), open
           2027-01-07T10:00:00.000Z to 2027-01-07T11:00:00.000Z
           6 of 7 (85.7%): 6 bounced, 0 expired, 0 waiting, 0 delayed
+          6 pairs: 550 5.7.1 Client <ip> is blocklisted
       """
   })
 }
@@ -648,11 +655,51 @@ test "the pool's incident comes after a named customer's, and --top limits them"
       x.example, unclassified, one customer (zinc), open
           2027-01-07T22:30:00.000Z to 2027-01-08T00:00:00.000Z
           6 of 6 (100.0%): 6 bounced, 0 expired, 0 waiting, 0 delayed
+          6 pairs: 554 Not today
       x.example, unclassified, unclear (small customers), open
           2027-01-07T22:30:00.000Z to 2027-01-08T00:00:00.000Z
           6 of 8 (75.0%): 6 bounced, 0 expired, 0 waiting, 0 delayed
+          3 pairs: 554 Not today
+          3 pairs: (no reply)
       ... and 1 more
       """
+  })
+}
+
+test "an incident shows three templates whatever --top is, with ties in the digest's order"
+    with scenarios {
+  with_tool(() => {
+    log = rows(1, 3, "01:00:00Z", "outlook.com", "acme", "bounced,554 5.7.1 Banned sending IP")
+      + rows(4, 5, "12:00:00Z", "outlook.com", "acme", poor_reputation)
+      + rows(6, 7, each("13:00:00Z", "11:00:00Z"), "outlook.com", "acme", blocklisted)
+      + rows(8, 8, "23:00:00Z", "outlook.com", "acme", "bounced,550 5.7.1 Rejected as spam")
+      + rows(9, 10, "23:00:00Z", "outlook.com", "birch", poor_reputation)
+      + "yesterday,m99,ann@x.example,acme,sent,\n"
+    expect printed_incidents(1440, log, "--top 1", exit_code: 1) == """
+      microsoft, blocked sender, unclear (acme), open
+          2027-01-07T00:00:00.000Z to 2027-01-08T00:00:00.000Z
+          8 of 8 (100.0%): 8 bounced, 0 expired, 0 waiting, 0 delayed
+          3 pairs: 554 5.7.1 Banned sending IP
+          2 pairs: 554 5.7.1 Poor reputation
+          2 pairs: 550 5.7.1 Client <ip> is blocklisted
+          ... and 1 more
+      """
+  })
+}
+
+test "an incident's templates are masked, and learned from the whole log" with scenarios {
+  with_tool(() => {
+    log = rows(1, 2, "09:00:00Z", "x.example", "acme", "bounced,550 list a is held")
+      + rows(3, 4, "09:00:00Z", "x.example", "acme", "bounced,550 list b is held")
+      + rows(5, 5, "09:00:00Z", "x.example", "acme", "bounced,550 ann has left")
+      + rows(6, 6, "10:00:00Z", "y.example", "acme", "bounced,550 list c is held")
+      + rows(7, 7, "10:00:00Z", "y.example", "acme", "bounced,550 list d is held")
+    expect printed_incidents(60, log).lines()[3..]
+      == ["    4 pairs: 550 list <*> is held", "    1 pair: 550 <recipient> has left"]
+
+    _ = run_command("--known plain --remember", input: header + log)
+    _ = run_command("--known other --remember --incidents 60", input: header + log)
+    expect read_file("plain") is not none and read_file("other") == read_file("plain")
   })
 }
 

@@ -2,12 +2,13 @@
 import unicode
 import ./catalog { Template }
 import ./causes { Cause }
-import ./digest { Digest, Group, IncidentSummary, Problem, Whose }
+import ./digest { Blame, Digest, Group, IncidentSummary, Problem, Whose }
 import ./ledger { Outcome }
 import ./scope { Finding, Tally }
 import ./totals { Counts }
 
 const troubled_outcomes: List<Outcome> = [:bounced, :expired, :waiting, :delayed]
+const max_templates_per_incident = 3
 
 pub type Top = Int where it >= 1
 
@@ -107,7 +108,8 @@ fn scope_and_who(problem: Problem) -> (Text, Text) {
 // This brings its own blank line, since it may be left out.
 fn incident_section(digest: Digest, top: Top) -> Text {
   incidents = digest.incidents else return ""
-  entries = incidents.first_items(top).map(incident => incident_text(incident))
+  entries = incidents.first_items(top)
+    .map(incident => incident_text(incident) + blame_lines(incident.blamed, digest))
   "\n" + section("INCIDENTS", entries.join("") + more_line(incidents.size, top))
 }
 
@@ -123,6 +125,20 @@ fn incident_text(incident: IncidentSummary) -> Text {
   text.add("    {incident.span.start} to {incident.span.end}\n")
   text.add("    {tally_text(incident.tally)}: {outcomes.join(", ")}\n")
   text
+}
+
+fn blame_lines(blamed: [Blame], digest: Digest) -> Text {
+  claim not result.has('@')
+
+  var text = ""
+  for blame in blamed.first_items(max_templates_per_incident) {
+    template = digest.templates[blame.template]
+    mark = if digest.has_history and template.is_new { ", new" } else { "" }
+    text.add("    {blame.pairs.with_noun("pair", "pairs")}{mark}: {template_text(template)}\n")
+  }
+
+  more = more_line(blamed.size, max_templates_per_incident)
+  if more.is_empty() { text } else { "{text}    {more}" }
 }
 
 fn whose_text(whose: Whose) -> Text {
@@ -187,7 +203,7 @@ fn template_list(templates: [Template], top: Top) -> Text {
 
   var text = ""
   for template in templates.first_items(top) {
-    text.add(if template.text.is_empty() { "(no reply)\n" } else { "{template.text}\n" })
+    text.add("{template_text(template)}\n")
     text.add("    {verdict_with_evidence(template)}\n")
     text.add("    {template.pairs.with_noun("pair", "pairs")}, ")
     text.add("{template.refusals.with_noun("refusal", "refusals")}, ")
@@ -197,6 +213,10 @@ fn template_list(templates: [Template], top: Top) -> Text {
   }
 
   text + more_line(templates.size, top)
+}
+
+fn template_text(template: Template) -> Str {
+  if template.text.is_empty() { "(no reply)" } else { template.text }
 }
 
 fn verdict_with_evidence(template: Template) -> Text {
