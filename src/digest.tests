@@ -1,5 +1,6 @@
 // Compares the digest with a slow model, which is written from README.md and shares no code with
 // it, except for `scope.findings`, which has a model of its own.
+import random
 import ./attempts { Recipient, Status }
 import ./ledger { Outcome }
 
@@ -205,4 +206,192 @@ test "each cause at each provider is judged on its own customers' pairs" (
   problems = digest_of_campaigns(campaigns, threshold).problems
   expect problems.map(problem => describe(problem)).sorted() == expected.sorted()
   expect problems.is_sorted_by(problem => -problem.finding.tally.troubled)
+}
+
+// The rest is a slow model of incidents, written from the ticket. It takes every window in turn,
+// and keeps the pairs themselves.
+type Minute = Int where -1 <= it <= 3
+type Sender = dune | acme | cobalt | birch
+type Refusal = Reply where it is :blocked | :disguised | :vague
+type Fate = Outcome where it != :delivered
+
+// A customer's pairs that were all first tried in one minute.
+data Burst {
+  minute: Minute,
+  customer: Sender,
+  domain: Domain,
+  reply: Refusal,
+  fate: Fate,
+  refused: Int,
+  delivered: Int,
+}
+
+// Generated lists are too sparse for customers to meet, so these are drawn around each limit.
+fn random_bursts(seed: u64) -> List<Burst> {
+  var rng = random.new(seed)
+  List.filled_by(rng.below(60), _ => Burst {
+    minute: rng.below(5) - 1,
+    customer: Sender.all[rng.below(4)],
+    domain: Domain.all[rng.below(3)],
+    reply: [Reply.blocked, :disguised, :vague][rng.below(3)],
+    fate: [Outcome.bounced, :expired, :waiting, :delayed][rng.below(4)],
+    refused: [0, 0, 1, 2, 3, 4, 5, 5][rng.below(8)],
+    delivered: [0, 0, 1, 9, 10, 19, 20][rng.below(7)],
+  })
+}
+
+fn digest_of_bursts(bursts: [Burst], threshold: Percent, window: Minutes) -> Digest {
+  var intake = Intake.new(default_rules)
+  for number, burst in bursts {
+    for at in 0..burst.refused + burst.delivered {
+      message_id = "m{number}"
+      first = Attempt {
+        at: Moment.from_seconds(60 * burst.minute + 59 * (at % 2)),
+        message_id,
+        recipient: Recipient { name: "r{at}", domain: burst.domain.text },
+        customer: burst.customer.name,
+        provider: "",
+        status: if at < burst.refused { :deferred } else { :delivered },
+        reply: burst.reply.text,
+      }
+
+      // The retry is in a later window, but comes first in the log.
+      if at < burst.refused {
+        intake.add(Attempt { ..first, at: first.at + 2m, status: last_status(burst.fate) })
+      }
+
+      intake.add(first)
+    }
+  }
+
+  intake.digest(threshold, known: none, window: window)
+}
+
+table last_status(outcome: Outcome) -> Status {
+  :bounced               => :bounced
+  :expired               => :expired
+  :waiting               => :deferred
+  :delayed or :delivered => :delivered
+}
+
+// `subject` is "", a customer's name or "~pool", which is the order of ties.
+data ModelIncident {
+  provider: Text,
+  cause: Cause,
+  subject: Text,
+  start: Int,
+  end: Int = 0,
+  bursts: List<Burst> = [],
+  customers: Set<Sender> = Set(),
+  stood_out: Bool = false,
+  count: Int = 0,
+}
+
+fn tally_of(bursts: [Burst], cause: Cause) -> Tally {
+  Tally {
+    pairs: bursts.sum(it => it.refused + it.delivered),
+    troubled: bursts.filter(it => it.reply.cause == cause).sum(it => it.refused),
+  }
+}
+
+fn model_incidents(
+  provider: Str,
+  bursts: [Burst],
+  cause: Cause,
+  threshold: Percent,
+  window: Minutes,
+) -> List<ModelIncident> {
+  var all = List<ModelIncident>()
+  for number in -1..=3 {
+    start = number * window
+    here = bursts.filter(it => start <= it.minute < start + window)
+    tallies = Sender.all.map(sender => tally_of(here.filter(it => it.customer == sender), cause))
+    high = Sender.all.filter(sender => {
+      tally = tallies[Int(sender)]
+      tally.pairs > 0 and 100 * tally.troubled / tally.pairs >= threshold
+    })
+
+    small = Sender.all.filter(sender => {
+      tally = tallies[Int(sender)]
+      if high.has(sender) { tally.troubled < 5 } else { tally.pairs < 20 }
+    })
+
+    for finding in scope.findings(tallies, threshold) {
+      (subject, members) = match finding.scope {
+        :provider_wide(_) => ("", copy Sender.all[..])
+        :one_customer(at) | :unclear(at) => (Sender.all[at].name, copy Sender.all[at..at + 1])
+        :small_customers(_) => ("~pool", copy small)
+      }
+
+      if not all.any(it => it.subject == subject and it.count < 20) {
+        all.push(ModelIncident { provider, cause, subject, start })
+      }
+
+      edit incident = all.last_where(it => it.subject == subject) else panic("one is open")
+      incident.end = start + window
+      incident.bursts.append(here.filter(it => members.has(it.customer)))
+      incident.customers.extend(members.filter(it => high.has(it)))
+      incident.stood_out = incident.stood_out or finding.scope is :one_customer(_)
+      incident.count = 0
+    }
+
+    for edit incident in all {
+      if incident.end > start { continue }
+      fine = here.filter(it => incident.customers.has(it.customer) and not high.has(it.customer))
+      incident.count += tally_of(fine, cause).pairs
+    }
+  }
+
+  all
+}
+
+fn expect_summary(summary: IncidentSummary, model: ModelIncident, templates: [Template]) {
+  whose: Whose = match model.subject {
+    "" => :provider_wide(model.customers.size)
+    "~pool" => :small_customers
+    else => if model.stood_out { :one_customer(model.subject) } else { :unclear(model.subject) }
+  }
+
+  expect (summary.provider, summary.cause, summary.whose) == (model.provider, model.cause, whose)
+  expect summary.is_over == (model.count >= 20)
+  expect summary.span.start == Moment.from_seconds(60 * model.start)
+  expect summary.span.end == Moment.from_seconds(60 * model.end)
+  expect summary.tally == tally_of(model.bursts, model.cause)
+  for outcome in Outcome.all {
+    expect summary.troubled.with_outcome(outcome)
+      == tally_of(model.bursts.filter(it => it.fate == outcome), model.cause).troubled
+  }
+
+  blamed = List.filled_by(templates.size, template => {
+    same_reply = model.bursts.filter(it => it.reply.text == templates[template].text)
+    Blame { template, pairs: tally_of(same_reply, model.cause).troubled }
+  })
+
+  expect summary.blamed == blamed.filter(it => it.pairs > 0).sorted_by(it => -it.pairs)
+}
+
+test "the incidents match the model, and count no trouble twice" (seed: u64) {
+  (threshold, window) = each((10, 1), (10, 2), (25, 1))
+  bursts = random_bursts(seed)
+  var expected = List<ModelIncident>()
+  for provider, here in bursts.group_by(it => copy it.domain.provider) {
+    for cause in Cause.all {
+      expected.append(model_incidents(provider, here, cause, threshold, window))
+    }
+  }
+
+  expected.sort_by(it => {
+    troubled = tally_of(it.bursts, it.cause).troubled
+    (-troubled, it.start, it.provider[..], Int(it.cause), it.subject[..])
+  })
+
+  digest = digest_of_bursts(bursts, threshold, window)
+  found = digest.incidents else panic("they were asked for")
+  expect found.size == expected.size
+  for at, summary in found { expect_summary(summary, expected[at], digest.templates) }
+
+  blamed = found.flat_map(it => it.blamed)
+  for at, template in digest.templates {
+    expect blamed.filter(it => it.template == at).sum(it => it.pairs) <= template.pairs
+  }
 }
