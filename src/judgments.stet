@@ -12,8 +12,8 @@ pub data WindowFinding {
   span: Span,
   scope: Scope,
   tally: Tally,
-  customers: Set<CustomerId>,  // Those of its subject who reached the threshold.
-  troubled: List<Pair>,
+  customers: Set<CustomerId>,    // Those of its subject who reached the threshold.
+  troubled: Frozen<List<Pair>>,  // There may be millions, so its incident shares them.
 }
 
 // What one window shows of one cause.
@@ -65,7 +65,7 @@ fn findings_in(
         scope: finding.scope,
         tally: finding.tally,
         customers: Set.of(customers[subject]),
-        troubled: troubled[subject],
+        troubled: Frozen.of(troubled[subject]),
       },
     )
   })
