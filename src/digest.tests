@@ -210,7 +210,7 @@ test "each cause at each provider is judged on its own customers' pairs" (
 
 // The rest is a slow model of incidents, written from the ticket. It takes every window in turn,
 // and keeps the pairs themselves.
-type Minute = Int where -1 <= it <= 3
+type Minute = Int where -1 <= it <= 18
 type Sender = dune | acme | cobalt | birch
 type Refusal = Reply where it is :blocked | :disguised | :vague
 type Fate = Outcome where it != :delivered
@@ -229,8 +229,9 @@ data Burst {
 // Generated lists are too sparse for customers to meet, so these are drawn around each limit.
 fn random_bursts(seed: u64) -> List<Burst> {
   var rng = random.new(seed)
-  List.filled_by(rng.below(60), _ => Burst {
-    minute: rng.below(5) - 1,
+  minutes = 2 + rng.below(19)
+  List.filled_by(rng.below(120), _ => Burst {
+    minute: rng.below(minutes) - 1,
     customer: Sender.all[rng.below(4)],
     domain: Domain.all[rng.below(3)],
     reply: [Reply.blocked, :disguised, :vague][rng.below(3)],
@@ -302,7 +303,7 @@ fn model_incidents(
   window: Minutes,
 ) -> List<ModelIncident> {
   var all = List<ModelIncident>()
-  for number in -1..=3 {
+  for number in -1..=18 {
     start = number * window
     here = bursts.filter(it => start <= it.minute < start + window)
     tallies = Sender.all.map(sender => tally_of(here.filter(it => it.customer == sender), cause))
