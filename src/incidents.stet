@@ -31,7 +31,8 @@ fn Incident.count_recovery(edit self, customer: CustomerId, tally: Tally, thresh
 }
 
 // A finding about a subject, or a customer's mail in a window that has no such finding.
-type Observation = finding(WindowFinding) | mail(CustomerId, Tally)
+type Observation = finding(WindowFinding) | mail(CustomerId, Mail)
+type Mail = Tally where it.pairs >= 0
 
 // Returns each subject's incidents. The judgments are in the order of their windows.
 pub fn find(judgments: [Judgment], threshold: Percent) -> List<(Subject, List<Incident>)> {
@@ -60,17 +61,80 @@ fn histories(judgments: [Judgment]) -> Map<Subject, List<Observation>> {
 }
 
 fn follow(history: [Observation], threshold: Percent) -> List<Incident> {
+  // Each finding is in exactly one incident.
+  claim identical(result.flat_map(it => it.findings), findings_of(history))
+
+  // An incident's customers are those of its findings.
+  claim every incident in result { incident.has_own_customers() }
+
+  // It's over just if 20 later pairs of those customers show that.
+  claim every incident in result {
+    any last in 0..history.size {
+      incident.ends_at(history, last)
+        and incident.is_over() == (incident.recovery_in(history[last + 1..], threshold) >= 20)
+    }
+  }
+
   var incidents = List<Incident>()
-  for observation in history {
+  spec var lasts: [Int] = []  // Where each incident's last finding is in the history.
+  for at, observation in history {
+    invariant identical(incidents.flat_map(it => it.findings), findings_of(history[..at]))
+    invariant every incident in incidents { incident.has_own_customers() }
+    invariant lasts.size == incidents.size
+    invariant every i, incident in incidents {
+      0 <= lasts[i] < at and incident.ends_at(history, lasts[i])
+    }
+
+    invariant every i, incident in incidents {
+      shown = incident.recovery_in(history[lasts[i] + 1..at], threshold)
+      if incident.is_over() {
+        shown >= 20
+      } else {
+        shown == incident.recovered and i == incidents.size - 1
+      }
+    }
+
     if edit incidents.last() is some(latest) and not latest.is_over() {
       match observation {
-        :finding(finding) => latest.join(finding)
+        :finding(finding) => {
+          latest.join(finding)
+          spec lasts = lasts[..lasts.size - 1] + [at]
+        }
         :mail(customer, tally) => latest.count_recovery(customer, tally, threshold)
       }
     } else if observation is :finding(finding) {
       incidents.push(Incident.new(finding))
+      spec lasts = lasts + [at]
     }
   }
 
   incidents
+}
+
+spec fn findings_of(history: [Observation]) -> [WindowFinding] {
+  history.flat_map(it => if it is :finding(finding) { [finding] } else { [] })
+}
+
+spec fn Incident.has_own_customers(self) -> Bool {
+  every customer: CustomerId {
+    @customers.has(customer) == @findings.any(finding => finding.customers.has(customer))
+  }
+}
+
+spec fn Incident.ends_at(self, history: [Observation], at: Int) -> Bool {
+  history.get(at) is some(:finding(finding)) and identical(@findings.last(), some(finding))
+}
+
+spec fn Incident.recovery_in(self, later: [Observation], threshold: Percent) -> Int {
+  later.sum(it => recovered_pairs(it, @customers, threshold))
+}
+
+spec fn recovered_pairs(
+  observation: Observation,
+  customers: Set<CustomerId>,
+  threshold: Percent,
+) -> Int {
+  :mail(customer, tally) = observation else return 0
+  is_under = tally.troubled <= 0 or tally.troubled * 100 < tally.pairs * threshold
+  if customers.has(customer) and is_under { tally.pairs } else { 0 }
 }

@@ -144,7 +144,7 @@ fn stands_out(tally: Tally, others: Tally) -> Bool {
 }
 
 // The claims' terms, from README.md. They share no code or constant with what they judge.
-spec fn is_over(tally: Tally, threshold: Percent) -> Bool {
+pub spec fn is_over(tally: Tally, threshold: Percent) -> Bool {
   tally.troubled > 0 and tally.troubled * 100 >= tally.pairs * threshold
 }
 
