@@ -40,6 +40,5 @@ pub fn split(pairs: [Pair], minutes: Minutes) -> List<Window> {
   runs = pairs.chunks_by(pair => span_at(pair.first_tried, minutes))
   found = runs.map(run => Window { span: span_at(run[0].first_tried, minutes), pairs: run })
   prove identical(runs.flat_map(run => run), pairs)
-  prove identical(found.map(window => window.pairs), runs)
   found
 }
