@@ -18,6 +18,19 @@ The first prints [examples/digest.txt](examples/digest.txt), which includes this
     provider-wide  yahoo      slowdown        4 customers  52 of 132 (39.4%)  -
     one customer   google     bad address     birch        14 of 32 (43.8%)   0 of 75 (0.0%)
 
+That averages the whole log. To see when trouble began, what's behind it and whether it's over, run:
+
+    out/bounce-digest --incidents 30 --top 1 examples/attempts.csv
+
+It adds this section:
+
+    INCIDENTS
+    microsoft, blocked sender, provider-wide (4 customers), open
+        2027-01-07T09:00:00.000Z to 2027-01-07T10:00:00.000Z
+        60 of 121 (49.6%): 60 bounced, 0 expired, 0 waiting, 0 delayed
+        60 pairs: 550 5.7.1 Messages from [<ip>] weren't sent. Your network is on our block list (<id>)
+    ... and 4 more
+
 | Option | |
 |-|-|
 | `--rules FILE` | The team's phrase rules and provider groups. They replace [default.rules](default.rules), which explains the format, so start from a copy of it. |
@@ -25,9 +38,12 @@ The first prints [examples/digest.txt](examples/digest.txt), which includes this
 | `--remember` | Adds this run's templates to that file, and creates it if need be. |
 | `--threshold N` | The percentage of a customer's pairs at which it's affected (10). |
 | `--top N` | How many entries each list shows (10). |
+| `--incidents MINUTES` | Shows incidents, judging the mail in windows of that length. It has to divide 1,440. |
 
 It exits with 0 for a full digest, 1 for one that left out bad rows, 2 if it couldn't use an option
 or a file, and 3 if it couldn't write. Four million attempts take about 5 seconds and 400 MB.
+With `--incidents 1`, a day of two million pairs at 20,000 providers takes about 5 seconds and up to
+850 MB.
 
 ## The log
 A log is CSV with a header row, and one row for each attempt. Columns and rows may be in any order,
@@ -65,8 +81,20 @@ bare names in its reply may be printed.
   each affected customer is listed. It's that *one customer's* trouble if its rate is at least three
   times that of the unaffected, who have 20 pairs or more, and else it's *unclear*. An affected pool
   is listed as unclear too.
+- **Incidents.** Windows are counted from midnight UTC, and a pair is in that of its earliest
+  attempt. Each window is judged by the rule for whose problem. A finding joins the open incident
+  with its provider, cause and subject (the whole provider, a customer or the pool), or opens one.
+  An incident adds up its findings' pairs, and shows the three templates that are blamed most.
+- **Recovery.** An incident's customers are those of its subject who reached the threshold in any of
+  its findings. In each later window, those who are under the threshold have all their pairs at that
+  provider counted. At 20 pairs the incident is *over*, and until then it's *open*. A finding that
+  joins it restarts the count.
 
 ## Limits
+- Trouble is dated by when its mail was first tried. So a block that begins at 10:00, and refuses
+  the retries of mail from 09:00, shows as an incident from 09:00.
+- Windows with too little mail show nothing, since a finding needs at least 5 troubled pairs in one
+  window. For a quiet provider, use longer windows.
 - A bare name in a reply to someone else is printed, as when "user ann unknown" is sent to bob. So is
   an address in base64, or a bare name that's spelled with escapes.
 - Non-ASCII text that touches the start of an address is masked with it, as in `“ann@x.example”` or
@@ -104,7 +132,15 @@ Proved, for every input:
   affected and the rest have none of that trouble, it isn't provider-wide once the rest have 20
   pairs for each affected one, counting at most 20 from any customer. Gathering the counts for each
   provider and cause, and naming the customer, are only tested.
-- **Bad rows.** If a row is rejected, as CSV or as an attempt, the digest says INCOMPLETE. A run that
+- **Incidents.** Each step is proved by itself. A pair keeps the time of its earliest attempt, and
+  is put in just the window that holds it. In a window, no pair's trouble is in two findings for a
+  cause, and a provider-wide finding has at least two customers who reach the threshold. Given a
+  subject's findings and its other windows' mail, in order, each finding is in exactly one incident,
+  whose customers are those of its findings. It's over exactly when its last finding is followed by
+  20 pairs of those customers under the threshold. Passing each step's results to the next, and
+  that no finding, customer or pair is lost on the way, are only tested. So are an incident's label,
+  times, figures, templates and order.
+ If a row is rejected, as CSV or as an attempt, the digest says INCOMPLETE. A run that
   doesn't fail exits with 1 exactly then. No digest is printed if reading a log failed. That each
   line reaches the reader, noticing several recipients, the number of bad rows, and finding the next
   row after one, are only tested. Damage that leaves a valid log, as when it's cut off between rows,
@@ -114,6 +150,7 @@ Proved, for every input:
 The proofs are about runs that don't panic. Overflow and indexes are checked at run time, and so is
 the rule that a recipient has a name, and no `@` in its domain.
 
-Also tested: the totals and whose problem against slow models, that changing the names in a log
-changes nothing that's printed or saved, reading damaged logs, learning templates, finding new ones,
-runs that share a `--known` file or crash while saving it, and a log of a million pairs.
+Also tested: the totals, whose problem and incidents against slow models, that changing the names in
+a log changes nothing that's printed or saved, reading damaged logs, learning templates, finding new
+ones, runs that share a `--known` file or crash while saving it, a log of a million pairs, and the
+incidents of two million.
