@@ -1,9 +1,10 @@
 # Notes
 
 ## Open questions
-- Should mail that fails for another cause count toward an incident's recovery? The ticket says to
-  count "all their pairs", so it does. A block whose wording changes to an unclassified one is
-  therefore called over, and an unclassified incident opens.
+- May `--ids` print a recipient's address that's part of an id? The ticket says to show each id as
+  the log has it, but rule 4 masks recipients, and the ticket doesn't lift it. So the address of any
+  of that message's own recipients is masked, as in `<c42.<recipient>>`. The rest can be searched
+  for, and every other id is shown whole.
 
 ## Rules that must always hold
 1. Each message and recipient pair has one final outcome, however many retries it took, and is
@@ -12,12 +13,15 @@
    escaped.
 3. Conflicting evidence leaves a template unclassified.
 4. Recipient addresses are masked in every printed example, and in every template, printed or saved.
+   An example includes its message's id.
 5. One customer's trouble is never called a provider-wide problem.
 6. A digest that left out some of the log says so.
 7. Each finding is in exactly one incident, and no pair's trouble is counted in two, however its
    retries are spread over windows or logs.
-8. An incident is never called over until 20 later pairs of its own customers show that.
+8. An incident is never called over until 20 later pairs of its own customers have got through.
 9. One customer's trouble is never a provider-wide incident.
+10. An example's id belongs to a row that got the example's reply at the time shown, whatever the
+    order of rows and logs.
 
 ## Other rules
 - Mail that got through after a refusal counts as trouble, since that's how a slowdown shows. It's
@@ -69,6 +73,12 @@
   recipient's bare name masked.
 - A template's example is its earliest reply. Every address in it is masked, and so is the
   recipient's name alone. Domains, IPs and a person's name that isn't in the address are shown.
+- Of the rows that give the same example at the same moment, the id that's shown is the first in the
+  order of the log's own bytes, before anything is masked or replaced. The evidence that's shown is
+  still that of the first such row to be read.
+- In an id, a recipient's address is masked in any case, and even inside a longer word. Its `@` may
+  be written in any way that a reply's may, or as `=`.
+- The white space that's dropped around an id is ASCII's, so a no-break space is part of the id.
 - The reply's code, a status code and an IPv4 address are never taken for the bare name, in whole or
   part. A numeric name is masked in any other number, such as `1.2.3` or `v5.1.1`. A name that has
   more than digits and dots, such as `ann.5.1.1`, is masked wherever it stands.
@@ -90,6 +100,8 @@
   provider-wide one. So one outage may be several incidents, and each recovers by itself.
 - A customer of the pool's incident stays one, and counts toward its recovery, even in a window
   where it sends too much to be pooled.
+- Only delivered and delayed pairs count toward a recovery, whatever delayed them. Whether their
+  customer is under the threshold is judged on all its pairs.
 - A customer who reaches the threshold with too few pairs to be affected adds nothing to a recovery,
   and doesn't restart it either.
 - An incident that's over stays over, and later trouble opens another.
