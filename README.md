@@ -140,7 +140,7 @@ Proved, for every input:
   20 pairs of those customers under the threshold. Passing each step's results to the next, and
   that no finding, customer or pair is lost on the way, are only tested. So are an incident's label,
   times, figures, templates and order.
- If a row is rejected, as CSV or as an attempt, the digest says INCOMPLETE. A run that
+- **Bad rows.** If a row is rejected, as CSV or as an attempt, the digest says INCOMPLETE. A run that
   doesn't fail exits with 1 exactly then. No digest is printed if reading a log failed. That each
   line reaches the reader, noticing several recipients, the number of bad rows, and finding the next
   row after one, are only tested. Damage that leaves a valid log, as when it's cut off between rows,
