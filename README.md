@@ -86,9 +86,9 @@ bare names in its reply may be printed.
   with its provider, cause and subject (the whole provider, a customer or the pool), or opens one.
   An incident adds up its findings' pairs, and shows the three templates that are blamed most.
 - **Recovery.** An incident's customers are those of its subject who reached the threshold in any of
-  its findings. In each later window, those who are under the threshold have all their pairs at that
-  provider counted. At 20 pairs the incident is *over*, and until then it's *open*. A finding that
-  joins it restarts the count.
+  its findings. In each later window, those who are under the threshold, judged on all their pairs
+  at that provider, have their delivered and delayed pairs there counted. At 20 pairs the incident
+  is *over*, and until then it's *open*. A finding that joins it restarts the count.
 
 ## Limits
 - Trouble is dated by when its mail was first tried. So a block that begins at 10:00, and refuses

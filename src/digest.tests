@@ -339,7 +339,9 @@ fn model_incidents(
     for edit incident in all {
       if incident.end > start { continue }
       fine = here.filter(it => incident.customers.has(it.customer) and not high.has(it.customer))
-      incident.count += tally_of(fine, cause).pairs
+      incident.count += fine.sum(
+        it => it.delivered + if it.fate == :delayed { it.refused } else { 0 }
+      )
     }
   }
 

@@ -26,21 +26,23 @@ fn Incident.join(edit self, finding: WindowFinding) {
   @recovered = 0
 }
 
-fn Incident.count_recovery(edit self, customer: CustomerId, tally: Tally, threshold: Percent) {
-  if @customers.has(customer) and not tally.reaches(threshold) { @recovered += tally.pairs }
+fn Incident.count_recovery(edit self, customer: CustomerId, mail: Mail, threshold: Percent) {
+  if @customers.has(customer) and not mail.tally.reaches(threshold) {
+    @recovered += mail.got_through
+  }
 }
 
 // A finding about a subject, or a customer's mail in a window that has no such finding.
 type Observation = finding(WindowFinding) | mail(CustomerId, Mail)
-type Mail = Tally where it.pairs >= 0
+data Mail { tally: Tally, got_through: Size }
 
 // Returns each subject's incidents. The judgments are in the order of their windows.
 pub fn find(judgments: [Judgment], threshold: Percent) -> List<(Subject, List<Incident>)> {
   histories(judgments).map((subject, history) => (subject, follow(history, threshold)))
 }
 
-// A subject's history starts at its first finding. A customer's has only the windows in which it
-// had mail, so that open incidents cost nothing while their customers are silent.
+// A subject's history starts at its first finding. A customer's has only the windows in which its
+// mail got through, so that open incidents cost nothing while their customers are silent.
 fn histories(judgments: [Judgment]) -> Map<Subject, List<Observation>> {
   var by_subject = Map<Subject, List<Observation>>()
   for judgment in judgments {
@@ -48,10 +50,10 @@ fn histories(judgments: [Judgment]) -> Map<Subject, List<Observation>> {
       by_subject.get_or_insert(subject, []).push(:finding(finding))
     }
 
-    for customer, tally in judgment.tallies {
+    for customer, got_through in judgment.got_through {
       for subject in [Subject.provider, :customer(customer), :pool] {
         if not judgment.findings.has(subject) and edit by_subject.get(subject) is some(history) {
-          history.push(:mail(customer, tally))
+          history.push(:mail(customer, Mail { tally: judgment.tallies[customer], got_through }))
         }
       }
     }
@@ -67,7 +69,7 @@ fn follow(history: [Observation], threshold: Percent) -> List<Incident> {
   // An incident's customers are those of its findings.
   claim every incident in result { incident.has_own_customers() }
 
-  // It's over just if 20 later pairs of those customers show that.
+  // It's over just if 20 later pairs of those customers have got through.
   claim every incident in result {
     any last in 0..history.size {
       incident.ends_at(history, last)
@@ -100,7 +102,7 @@ fn follow(history: [Observation], threshold: Percent) -> List<Incident> {
           latest.join(finding)
           spec lasts = lasts[..lasts.size - 1] + [at]
         }
-        :mail(customer, tally) => latest.count_recovery(customer, tally, threshold)
+        :mail(customer, mail) => latest.count_recovery(customer, mail, threshold)
       }
     } else if observation is :finding(finding) {
       incidents.push(Incident.new(finding))
@@ -134,7 +136,7 @@ spec fn recovered_pairs(
   customers: Set<CustomerId>,
   threshold: Percent,
 ) -> Int {
-  :mail(customer, tally) = observation else return 0
+  :mail(customer, Mail { tally, got_through }) = observation else return 0
   is_under = tally.troubled <= 0 or tally.troubled * 100 < tally.pairs * threshold
-  if customers.has(customer) and is_under { tally.pairs } else { 0 }
+  if customers.has(customer) and is_under { got_through } else { 0 }
 }

@@ -45,8 +45,9 @@ test "a customer of an earlier finding counts toward recovery, but not in a find
   expect incidents_in([two_blocked, others, fine(1, 20)]) == ["provider 1,2,3,4 at 0-2 over"]
 }
 
-test "all of a customer's pairs count if it's under the threshold, and none if it isn't" {
-  expect incidents_in([one_blocked, [batch(1, 1, 19)]]) == ["customer 1 at 0-1 over"]
+test "a customer's deliveries count if it's under the threshold, and none do if it isn't" {
+  expect incidents_in([one_blocked, [batch(1, 1, 19)]]) == ["customer 1 at 0-1 open"]
+  expect incidents_in([one_blocked, [batch(1, 1, 20)]]) == ["customer 1 at 0-1 over"]
   expect incidents_in([one_blocked, [batch(1, 4, 36)]]) == ["customer 1 at 0-1 open"]
   expect incidents_in([one_blocked, fine(1, 19), [batch(1, blocked: 4)], fine(1, 1)])
     == ["customer 1 at 0-1 over"]

@@ -20,12 +20,23 @@ pub data WindowFinding {
 pub data Judgment {
   span: Span,
   tallies: Map<CustomerId, Tally>,
+  got_through: Map<CustomerId, Int>,  // Leaves out the customers with no pair that did.
   findings: Map<Subject, WindowFinding>,
 }
 
 pub fn judge(window: Window, cause: Cause, threshold: Percent) -> Judgment {
   tallies = tally_by_customer(window.pairs, cause)
-  Judgment { span: window.span, findings: findings_in(window, cause, tallies, threshold), tallies }
+  findings = findings_in(window, cause, tallies, threshold)
+  Judgment { span: window.span, tallies, got_through: count_got_through(window.pairs), findings }
+}
+
+fn count_got_through(pairs: [Pair]) -> Map<CustomerId, Int> {
+  var counts = Map<CustomerId, Int>()
+  for pair in pairs {
+    if pair.outcome() is :delivered | :delayed { counts.increment(pair.route().customer) }
+  }
+
+  counts
 }
 
 fn tally_by_customer(pairs: [Pair], cause: Cause) -> Map<CustomerId, Tally> {

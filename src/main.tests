@@ -608,6 +608,12 @@ test "a customer's incident goes on until 20 pairs follow its last finding" with
       + rows(75, 75, "14:00:00Z", "gmail.com", "birch", no_user)
       + rows(76, 81, "15:00:00Z", "gmail.com", "birch", no_user)
     expect printed_incidents(60, log) == """
+      google, bad address, one customer (birch), open
+          2027-01-07T09:00:00.000Z to 2027-01-07T16:00:00.000Z
+          21 of 21 (100.0%): 21 bounced, 0 expired, 0 waiting, 0 delayed
+          21 pairs: 550 5.1.1 User unknown
+      """
+    expect printed_incidents(60, log + rows(82, 82, "14:00:00Z", "gmail.com", "birch", sent)) == """
       google, bad address, one customer (birch), over
           2027-01-07T09:00:00.000Z to 2027-01-07T14:00:00.000Z
           15 of 15 (100.0%): 15 bounced, 0 expired, 0 waiting, 0 delayed
@@ -616,6 +622,50 @@ test "a customer's incident goes on until 20 pairs follow its last finding" with
           2027-01-07T15:00:00.000Z to 2027-01-07T16:00:00.000Z
           6 of 6 (100.0%): 6 bounced, 0 expired, 0 waiting, 0 delayed
           6 pairs: 550 5.1.1 User unknown
+      """
+  })
+}
+
+test "a block isn't over when later mail bounces with other wording" with scenarios {
+  with_tool(() => {
+    var log = rows(0, 4, "09:10:00Z", "outlook.com", "acme", blocklisted)
+    for at in 0..5 {
+      log.add(rows(5 + 4 * at, 8 + 4 * at, "{10 + at}:10:00Z", "outlook.com", "acme", not_today))
+    }
+
+    expect printed_incidents(60, log) == """
+      microsoft, blocked sender, unclear (acme), open
+          2027-01-07T09:00:00.000Z to 2027-01-07T10:00:00.000Z
+          5 of 5 (100.0%): 5 bounced, 0 expired, 0 waiting, 0 delayed
+          5 pairs: 550 5.7.1 Client <ip> is blocklisted
+      """
+  })
+}
+
+test "only delivered and delayed pairs end an incident, but the threshold is judged on all"
+    with scenarios {
+  with_tool(() => {
+    log = rows(0, 4, "09:10:00Z", "outlook.com", "acme", blocklisted)
+      + rows(5, 23, "10:10:00Z", "outlook.com", "acme", sent)
+      + rows(24, 24, "10:10:00Z", "outlook.com", "acme", slowed)
+      + rows(25, 25, "10:10:00Z", "outlook.com", "acme", "expired,")
+      + rows(26, 26, "10:10:00Z", "outlook.com", "acme", blocklisted)
+      + rows(27, 31, "09:10:00Z", "gmail.com", "acme", blocklisted)
+      + rows(32, 37, "10:10:00Z", "gmail.com", "acme", sent)
+      + rows(38, 38, "10:10:00Z", "gmail.com", "acme", blocklisted)
+      + rows(39, 42, "10:10:00Z", "gmail.com", "acme", no_user)
+      + rows(43, 52, "11:10:00Z", "gmail.com", "acme", sent)
+      + rows(53, 56, "11:10:00Z", "gmail.com", "acme", slowed)
+      + rows(53, 56, "11:20:00Z", "gmail.com", "acme", sent)
+    expect printed_incidents(60, log) == """
+      google, blocked sender, unclear (acme), over
+          2027-01-07T09:00:00.000Z to 2027-01-07T10:00:00.000Z
+          5 of 5 (100.0%): 5 bounced, 0 expired, 0 waiting, 0 delayed
+          5 pairs: 550 5.7.1 Client <ip> is blocklisted
+      microsoft, blocked sender, unclear (acme), open
+          2027-01-07T09:00:00.000Z to 2027-01-07T10:00:00.000Z
+          5 of 5 (100.0%): 5 bounced, 0 expired, 0 waiting, 0 delayed
+          5 pairs: 550 5.7.1 Client <ip> is blocklisted
       """
   })
 }
