@@ -1,4 +1,5 @@
 // Collects the shapes of all refusals as they're read, and then groups them into templates.
+import system
 import ./causes { Clue, Verdict }
 import ./diagnosis { Diagnosis }
 import ./known { Known }
@@ -8,11 +9,20 @@ import ./privacy { Redacted }
 // A shape's position in its Catalog.
 pub type ShapeId = distinct u32
 
-pub data Example { at: Moment, reply: Redacted, clues: List<Clue> }
+// `message_id` is as it was read, so it isn't safe to print.
+pub data Example { at: Moment, reply: Redacted, clues: List<Clue>, message_id: Text }
 
-// Breaking a tie by the text keeps the choice from depending on the log's order.
-fn Example.keep_earlier(edit self, at: Moment, reply: Redacted, clues: [Clue]) {
-  if (at, reply.text[..]) < (@at, @reply.text[..]) { self = Example { at, reply, clues } }
+// Breaking a tie by the text, and then by the id's bytes in the log, keeps the choice from
+// depending on the log's order. Replies that read the same may have other clues, which an id
+// doesn't choose.
+fn Example.keep_earlier(edit self, at: Moment, reply: Redacted, clues: [Clue], message_id: Str) {
+  if (at, reply.text[..]) < (@at, @reply.text[..]) {
+    self = Example { at, reply, clues, message_id }
+  } else if at == @at
+      and reply.text == @reply.text
+      and system.raw_name_bytes(message_id) < system.raw_name_bytes(@message_id) {
+    @message_id = message_id
+  }
 }
 
 // `with_name` is the shape with the recipient's bare name left in, if that's the same every time.
@@ -22,17 +32,17 @@ pub type Catalog { shapes: Map<Shape, Sightings> = Map() }
 
 pub fn Catalog.new() -> Catalog { Catalog {} }
 
-pub fn Catalog.add(edit self, diagnosis: Diagnosis, at: Moment) -> ShapeId {
+pub fn Catalog.add(edit self, diagnosis: Diagnosis, at: Moment, message_id: Str) -> ShapeId {
   shape = Shape.of(diagnosis.example, diagnosis.verdict)
   with_name = diagnosis.with_name.map(reply => Shape.of(reply, diagnosis.verdict))
   position = @shapes.position(shape) else {
-    earliest = Example { at, reply: diagnosis.example, clues: diagnosis.clues }
+    earliest = Example { at, reply: diagnosis.example, clues: diagnosis.clues, message_id }
     @shapes.position_or_insert(shape, Sightings { refusals: 0, earliest, with_name })
   }
 
   edit sightings = @shapes.value_at(position)
   sightings.refusals += 1
-  sightings.earliest.keep_earlier(at, diagnosis.example, diagnosis.clues)
+  sightings.earliest.keep_earlier(at, diagnosis.example, diagnosis.clues, message_id)
   if sightings.with_name != with_name { sightings.with_name = none }
   ShapeId(u32(position))
 }
@@ -70,7 +80,7 @@ pub fn Catalog.templates(self, blamed: Map<ShapeId, Int>, known: Known) -> List<
     template.refusals += refusals
     template.pairs += blamed.get(id) else 0
     template.shapes.push(id)
-    template.earliest.keep_earlier(earliest.at, earliest.reply, earliest.clues)
+    template.earliest.keep_earlier(earliest.at, earliest.reply, earliest.clues, earliest.message_id)
     if known.covers(shapes[position].text) { template.is_new = false }
     if with_name is some(usual) and known.covers(usual.text) { template.is_new = false }
   }

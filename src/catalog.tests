@@ -8,7 +8,7 @@ fn templates_of(refusals: [(Str, Str)], known: Known = Known.empty()) -> List<Te
   var catalog = Catalog.new(), blamed = Map<ShapeId, Int>()
   for second, (name, reply) in refusals {
     found = diagnosis.diagnose(reply, Recipient { name, domain: "x.example" }, default_rules)
-    blamed.increment(catalog.add(found, Moment.from_seconds(second)))
+    blamed.increment(catalog.add(found, Moment.from_seconds(second), "m{second}"))
   }
 
   catalog.templates(blamed, known)
@@ -26,6 +26,34 @@ test "replies that differ only in their values share a template, with the earlie
   expect template.text == "550 5.1.1 <recipient> unknown, id <id>"
   expect template.refusals == 2 and template.pairs == 2
   expect template.earliest.reply.text == "550 5.1.1 <recipient> unknown, id 9f3k"
+  expect template.earliest.message_id == "m0"
+}
+
+// Each row is an id, a recipient's name and a reply. They're all at one moment, in one template.
+fn example_of(rows: [(Str, Str, Str)]) -> Example {
+  var catalog = Catalog.new()
+  for (message_id, name, reply) in rows {
+    found = diagnosis.diagnose(reply, Recipient { name, domain: "x.example" }, default_rules)
+    _ = catalog.add(found, Moment.epoch(), message_id)
+  }
+
+  [template] = catalog.templates(Map(), Known.empty()) else panic("expected one template")
+  template.earliest
+}
+
+test "of the rows that give the example, its id is the first in byte order" {
+  not_utf8 = system.decode_file_name([0x80])
+  (first, second) = each(("Q10", "Q9"), ("Q9", "q1"), ("q", "q1"), (not_utf8[..], "é"))
+  var rows = [(first, "ann", "550 ann 7"), (second, "bob", "550 bob 7"), ("A", "cy", "550 cy 8")]
+  rows.swap(0, each(0..3))
+  expect example_of(rows).message_id == first
+}
+
+test "an id doesn't choose the example's evidence" {
+  first = ("m2", "user", "550 5.1.1 user unknown")
+  second = ("m1", "ann", "550 5.1.1 ann unknown")
+  expect example_of([first]).clues != example_of([second]).clues
+  expect example_of([first, second]) == Example { ..example_of([first]), message_id: "m1" }
 }
 
 test "learned templates add up their shapes, and the commonest comes first" {

@@ -104,7 +104,7 @@ pub fn Intake.add(edit self, attempt: Attempt) {
   var event = Event { at, status: attempt.status, route }
   if attempt.status != :delivered {
     found = diagnosis.diagnose(attempt.reply, attempt.recipient, @rules)
-    event.shape = @catalog.add(found, at)
+    event.shape = @catalog.add(found, at, attempt.message_id)
     event.verdict = found.verdict
   }
 
