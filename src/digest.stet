@@ -7,6 +7,7 @@ import ./incidents { Incident }
 import ./judgments { Subject }
 import ./known { Known }
 import ./ledger { CustomerId, Event, Ledger, PairKey, ProviderId, Route }
+import ./privacy
 import ./rules { Rules }
 import ./scope { Finding, Percent, Tally }
 import ./totals { Counts }
@@ -53,7 +54,8 @@ pub data Digest {
   providers: List<Group>,
   customers: List<Group>,
   templates: List<Template>,
-  has_history: Bool,  // If this is false, nothing says which templates are new.
+  shown_ids: Map<Text, Text>?,  // How each example's id is printed, if ids were asked for.
+  has_history: Bool,            // If this is false, nothing says which templates are new.
 }
 
 // Numbers each name by when it was first seen.
@@ -118,7 +120,13 @@ spec fn stands_for(event: Event, attempt: Attempt, rules: Rules) -> Bool {
       or event.verdict == diagnosis.diagnose(attempt.reply, attempt.recipient, rules).verdict)
 }
 
-pub fn Intake.digest(self, threshold: Percent, known: Known?, window: Minutes? = none) -> Digest {
+pub fn Intake.digest(
+  self,
+  threshold: Percent,
+  known: Known?,
+  window: Minutes? = none,
+  with_ids: Bool = false,
+) -> Digest {
   claim result.bad_rows == @bad_rows
 
   templates = @templates(known else Known.empty())
@@ -138,6 +146,7 @@ pub fn Intake.digest(self, threshold: Percent, known: Known?, window: Minutes? =
       totals.count_by(@ledger.pairs, pair => u32(pair.route().customer)),
       @customers,
     ),
+    shown_ids: if with_ids { @shown_ids(templates) } else { none },
     templates,
     has_history: known is not none,
   }
@@ -298,4 +307,10 @@ fn Intake.templates(self, known: Known) -> List<Template> {
   }
 
   @catalog.templates(blamed, known)
+}
+
+// An id may name another of its message's recipients than the one who got the example's reply.
+fn Intake.shown_ids(self, templates: [Template]) -> Map<Text, Text> {
+  recipients = @ledger.recipients_of(templates.map(it => copy it.earliest.message_id))
+  Map.of_pairs(recipients.map((id, own) => (copy id, privacy.printable_id(id, own))))
 }

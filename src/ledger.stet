@@ -118,6 +118,13 @@ pub fn pair_key(message_id: Str, recipient: Recipient) -> PairKey {
   PairKey("{message_id.size}:{message_id}{recipient.name}@{recipient.domain}")
 }
 
+// Returns the message's id and the recipient's address.
+fn split_key(key: Str) -> (Str, Str) {
+  (digits, some(rest)) = key.cut(':') else panic("a key starts with its id's size")
+  size = digits.to_int() else panic("a key starts with its id's size")
+  (rest[..size], rest[size..])
+}
+
 // Two attempts have the same key exactly when they have the same message and recipient.
 pub proof fn keys_tell_pairs_apart(id: Str, to: Recipient, other_id: Str, other_to: Recipient) {
   claim (pair_key(id, to) == pair_key(other_id, other_to)) == (id == other_id and to == other_to)
@@ -146,4 +153,18 @@ pub fn Ledger.record(edit self, key: PairKey, event: Event) {
   } else {
     @pairs[key] = Pair.new(event)
   }
+}
+
+// Returns all the recipients of each of these messages.
+pub fn Ledger.recipients_of(self, message_ids: [Text]) -> Map<Text, List<Recipient>> {
+  var by_message = Map.of(message_ids, id => (copy id, List<Recipient>()))
+  for key, _ in @pairs {
+    text = Text(key)
+    (message_id, address) = split_key(text)
+    edit recipients = by_message.get(message_id) else continue
+    (name, some(domain)) = address.cut_last('@') else panic("a key ends with an address")
+    recipients.push(Recipient { name, domain })
+  }
+
+  by_message
 }

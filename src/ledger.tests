@@ -80,3 +80,17 @@ expect key_of("1", "1a@x.example") != key_of("11", "a@x.example")
 expect key_of("m1", "ann@x.example") != key_of("M1", "ann@x.example")
 expect key_of("m1", "ann@x.example") != key_of("m1", "ann+news@x.example")
 expect key_of("m1", "ann@x.example") != key_of("m1", "an@nx.example")
+
+test "a message's recipients are those of its pairs" (
+  pairs: List<(Text, Recipient)>,
+  id: Text,
+  to: Recipient,
+) {
+  all = Set.of(pairs + [(id, to)] + pairs.map(((_, other)) => (copy id, copy other))).keys()
+  var ledger = Ledger.new()
+  for (message_id, recipient) in all {
+    ledger.record(pair_key(message_id, recipient), event_at(0, :delivered))
+  }
+
+  expect ledger.recipients_of([id])[id] == all.filter(it => it.0 == id).map(it => copy it.1)
+}

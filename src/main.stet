@@ -22,6 +22,7 @@ data Options {
   threshold: Percent = 10,  // the percentage of a customer's pairs at which it's affected
   top: Top = 10,            // how many entries each list shows
   incidents: Minutes?,      // show incidents, judging the mail in windows of this many minutes
+  ids: Bool,                // show the id of the message behind each template's example
 } where not remember or known is not none, "--remember needs --known"
 
 Options is cli.Cli { logs as "LOG", incidents as "--incidents MINUTES" }
@@ -144,7 +145,7 @@ fn run(options: Options) -> u8 {
   if options.logs.is_empty() { read_log(edit intake, none) }
   for log in options.logs { read_log(edit intake, log.file()) }
 
-  digest = intake.digest(options.threshold, known, window: options.incidents)
+  digest = intake.digest(options.threshold, known, window: options.incidents, with_ids: options.ids)
   print_digest(report.render(digest, options.top))
   if options.remember and options.known is some(file) { remember(file, digest.templates) }
 

@@ -26,8 +26,8 @@ pub fn render(digest: Digest, top: Top) -> Text {
     section("TROUBLE BY PROVIDER", group_table("provider", digest.providers, top)),
     section("TROUBLE BY CUSTOMER", group_table("customer", digest.customers, top)),
     section("NEW TEMPLATES", new_templates(digest, top)),
-    section("CLASSIFIED TEMPLATES", template_list(classified, top)),
-    section("UNCLASSIFIED TEMPLATES", template_list(unclassified, top)),
+    section("CLASSIFIED TEMPLATES", template_list(classified, digest.shown_ids, top)),
+    section("UNCLASSIFIED TEMPLATES", template_list(unclassified, digest.shown_ids, top)),
   ].join("\n")
 }
 
@@ -192,12 +192,13 @@ fn new_templates(digest: Digest, top: Top) -> Text {
     return "not checked: name a file of known templates with --known\n"
   }
 
-  template_list(digest.templates.filter(template => template.is_new), top)
+  template_list(digest.templates.filter(template => template.is_new), digest.shown_ids, top)
 }
 
-fn template_list(templates: [Template], top: Top) -> Text {
-  // An @ could only come from one of the team's phrases.
-  claim if templates.all(it => not it.earliest.clues.any(clue => clue.source.has('@'))) {
+fn template_list(templates: [Template], shown_ids: Map<Text, Text>?, top: Top) -> Text {
+  // An @ could only come from one of the team's phrases, or from an id that was asked for.
+  claim if templates.all(it => not it.earliest.clues.any(clue => clue.source.has('@')))
+      and (shown_ids is not some(ids) or every _, id in ids { not id.has('@') }) {
     not result.has('@')
   }
 
@@ -210,6 +211,9 @@ fn template_list(templates: [Template], top: Top) -> Text {
     text.add("first at {template.earliest.at}\n")
     example = template.earliest.reply.text
     if example != template.text { text.add("    example: {example}\n") }
+    if shown_ids is some(ids) {
+      text.add("    message: {ids[template.earliest.message_id]}\n")
+    }
   }
 
   text + more_line(templates.size, top)
