@@ -16,6 +16,11 @@ pub data Example { at: Moment, reply: Redacted, clues: List<Clue>, message_id: T
 // depending on the log's order. Replies that read the same may have other clues, which an id
 // doesn't choose.
 fn Example.keep_earlier(edit self, at: Moment, reply: Redacted, clues: [Clue], message_id: Str) {
+  // The time, the reply and the id all come from one row, and the other row isn't before it.
+  claim @is_from(at, reply, message_id) or self == old self
+  claim not @comes_after(at, reply, message_id)
+  claim not @comes_after(old @at, old @reply, old @message_id)
+
   if (at, reply.text[..]) < (@at, @reply.text[..]) {
     self = Example { at, reply, clues, message_id }
   } else if at == @at
@@ -23,6 +28,16 @@ fn Example.keep_earlier(edit self, at: Moment, reply: Redacted, clues: [Clue], m
       and system.raw_name_bytes(message_id) < system.raw_name_bytes(@message_id) {
     @message_id = message_id
   }
+}
+
+spec fn Example.is_from(self, at: Moment, reply: Redacted, message_id: Str) -> Bool {
+  @at == at and @reply == reply and @message_id == message_id
+}
+
+spec fn Example.comes_after(self, at: Moment, reply: Redacted, message_id: Str) -> Bool {
+  if @at != at { return @at > at }
+  if @reply != reply { return @reply.text > reply.text }
+  system.raw_name_bytes(@message_id) > system.raw_name_bytes(message_id)
 }
 
 // `with_name` is the shape with the recipient's bare name left in, if that's the same every time.
@@ -33,6 +48,12 @@ pub type Catalog { shapes: Map<Shape, Sightings> = Map() }
 pub fn Catalog.new() -> Catalog { Catalog {} }
 
 pub fn Catalog.add(edit self, diagnosis: Diagnosis, at: Moment, message_id: Str) -> ShapeId {
+  // Each shape's example is the one that it had, or else it's this row's.
+  claim every key, seen in @shapes {
+    seen.earliest.is_from(at, diagnosis.example, message_id)
+      or (old @shapes).get(key)?.earliest == seen.earliest
+  }
+
   shape = Shape.of(diagnosis.example, diagnosis.verdict)
   with_name = diagnosis.with_name.map(reply => Shape.of(reply, diagnosis.verdict))
   position = @shapes.position(shape) else {
@@ -60,9 +81,14 @@ pub type Template {
 
 // `blamed` says how many pairs blame each shape. The templates with the most pairs come first.
 pub fn Catalog.templates(self, blamed: Map<ShapeId, Int>, known: Known) -> List<Template> {
+  // Merging shapes never puts one row's id with another's time or reply.
+  claim every template in result { @has_row_of(template.earliest) }
+
   shapes = @shapes.map((shape, sightings) => @usual_shape(shape, sightings))
   var templates = Map<Shape, Template>()
   for position, general in learning.generalize(shapes) {
+    invariant every _, it in templates { @has_row_of(it.earliest) }
+
     Sightings { refusals, earliest, with_name } = @shapes.value_at(position)
     edit template = templates.get_or_insert_by(general, () => {
       Template {
@@ -87,6 +113,12 @@ pub fn Catalog.templates(self, blamed: Map<ShapeId, Int>, known: Known) -> List<
 
   templates.values()
     .sorted_by(it => (-it.pairs, -it.refusals, it.text[..], it.earliest.reply.text[..]))
+}
+
+spec fn Catalog.has_row_of(self, example: Example) -> Bool {
+  any _, seen in @shapes {
+    seen.earliest.is_from(example.at, example.reply, example.message_id)
+  }
 }
 
 // In "mail is refused", sent to mail@x.example, the masked name was really one of the fixed words.

@@ -31,12 +31,23 @@ pub fn judge(window: Window, cause: Cause, threshold: Percent) -> Judgment {
 }
 
 fn count_got_through(pairs: [Pair]) -> Map<CustomerId, Int> {
+  // Mail that never arrived isn't counted, and all that did arrive is.
+  claim every customer: CustomerId { (result.get(customer) else 0) == arrived(customer, pairs) }
+
   var counts = Map<CustomerId, Int>()
-  for pair in pairs {
+  for at, pair in pairs {
+    invariant every customer: CustomerId {
+      (counts.get(customer) else 0) == arrived(customer, pairs[..at])
+    }
+
     if pair.outcome() is :delivered | :delayed { counts.increment(pair.route().customer) }
   }
 
   counts
+}
+
+spec fn arrived(customer: CustomerId, pairs: [Pair]) -> Int {
+  pairs.count(it => it.route().customer == customer and it.ending.status == :delivered)
 }
 
 fn tally_by_customer(pairs: [Pair], cause: Cause) -> Map<CustomerId, Tally> {

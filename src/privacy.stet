@@ -219,6 +219,9 @@ pub fn Redacted.hide_name(self, recipient: Recipient) -> Redacted {
 // A Message-ID looks like an address, and has to be searchable. So all that's masked is what spells
 // the address of one of the message's recipients.
 pub fn printable_id(id: Str, recipients: [Recipient]) -> Text {
+  // An id can't start a line of its own, or an escape sequence.
+  claim every byte in result.bytes { byte >= ' ' and byte != 127 }
+
   var is_private_byte = List.filled(id.size, false)
   for (start, end) in find_in_id(id, recipients) {
     for at in start..end { is_private_byte[at] = true }
