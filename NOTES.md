@@ -78,7 +78,8 @@
   still that of the first such row to be read.
 - In an id, a recipient's address is masked in any case, and even inside a longer word. Its `@` may
   be written in any way that a reply's may, or as `=`.
-- The white space that's dropped around an id is ASCII's, so a no-break space is part of the id.
+- The white space that's dropped around an id is ASCII's, so a no-break space is part of the id. A
+  line break inside one shows as one U+FFFD, even if it's CR LF.
 - The reply's code, a status code and an IPv4 address are never taken for the bare name, in whole or
   part. A numeric name is masked in any other number, such as `1.2.3` or `v5.1.1`. A name that has
   more than digits and dots, such as `ann.5.1.1`, is masked wherever it stands.

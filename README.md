@@ -31,6 +31,18 @@ It adds this section:
         60 pairs: 550 5.7.1 Messages from [<ip>] weren't sent. Your network is on our block list (<id>)
     ... and 4 more
 
+To find a template's example in your logs, add `--ids`. Each template in the three lists then ends
+with the `message_id` of the row that gave its example:
+
+    550 5.7.1 Client <ip> is blocklisted
+        blocked sender, by 5.7.1, "blocklisted"
+        2 pairs, 2 refusals, first at 2027-01-07T09:00:00.000Z
+        example: 550 5.7.1 Client 192.0.2.7 is blocklisted
+        message: 4F2A91C3D
+
+An id is shown as the log has it, unless it holds the address of one of that message's recipients.
+Then the address is masked, so search for the rest: `<c42.ann@x.example>` is `<c42.<recipient>>`.
+
 | Option | |
 |-|-|
 | `--rules FILE` | The team's phrase rules and provider groups. They replace [default.rules](default.rules), which explains the format, so start from a copy of it. |
@@ -39,6 +51,7 @@ It adds this section:
 | `--threshold N` | The percentage of a customer's pairs at which it's affected (10). |
 | `--top N` | How many entries each list shows (10). |
 | `--incidents MINUTES` | Shows incidents, judging the mail in windows of that length. It has to divide 1,440. |
+| `--ids` | Shows the id of the message behind each template's example. |
 
 It exits with 0 for a full digest, 1 for one that left out bad rows, 2 if it couldn't use an option
 or a file, and 3 if it couldn't write. Four million attempts take about 5 seconds and 400 MB.
@@ -97,6 +110,8 @@ bare names in its reply may be printed.
   window. For a quiet provider, use longer windows.
 - A bare name in a reply to someone else is printed, as when "user ann unknown" is sent to bob. So is
   an address in base64, or a bare name that's spelled with escapes.
+- In an id, only the addresses of that message's recipients in these logs are masked. A bare name,
+  anyone else's address, and an address in base64 or some other code are printed.
 - Non-ASCII text that touches the start of an address is masked with it, as in `“ann@x.example”` or
   `用户ann@x.example`. That counts as another address, so such a bad address stays unclassified.
 - Of two equal refusals at the same moment, the later row is blamed.
@@ -122,10 +137,16 @@ Proved, for every input:
 - **Masking.** Each `@` in a reply is masked, along with the run of letters, digits, `.-_+` and
   non-ASCII characters before it. That goes for the other ways to write an `@` that are listed in
   src/privacy.stet, such as `%40`. Templates are made only from masked replies. No example or
-  template holds an `@`, the printed lists of templates hold none unless a rule's phrase does, and
-  the text that's worked out for the known file holds none unless the file did. Masking a name with
-  other characters, or the recipient's name where it stands alone, is only tested. So are the list
-  of ways to write an `@`, and that the rest of a reply is kept, with its codes and IPv4 addresses.
+  template holds an `@`, the printed lists of templates hold none unless a rule's phrase or an id
+  from `--ids` does, and the text that's worked out for the known file holds none unless the file
+  did. Masking a name with other characters, or the recipient's name where it stands alone, is only
+  tested. So are the list of ways to write an `@`, and that the rest of a reply is kept, with its
+  codes and IPv4 addresses.
+- **Ids.** As refusals are collected and merged into templates, an example's time, reply and id
+  always come from one row. Of two rows, the one that's kept is the first by time, then by reply,
+  then by the id's bytes. An id that's been made printable has no ASCII control character. That each
+  row is compared with its own template's example, so that the order of rows doesn't matter, is only
+  tested. So are masking a recipient in an id, keeping the rest of it, and printing it.
 - **Whose problem.** Given each customer's counts, the findings are exactly those of the rule above,
   with the right figures, and none is left out. So trouble is provider-wide only if at least two
   customers reach the threshold, and is one customer's only if another is unaffected. If some are
@@ -136,10 +157,11 @@ Proved, for every input:
   is put in just the window that holds it. In a window, no pair's trouble is in two findings for a
   cause, and a provider-wide finding has at least two customers who reach the threshold. Given a
   subject's findings and its other windows' mail, in order, each finding is in exactly one incident,
-  whose customers are those of its findings. It's over exactly when its last finding is followed by
-  20 pairs of those customers under the threshold. Passing each step's results to the next, and
-  that no finding, customer or pair is lost on the way, are only tested. So are an incident's label,
-  times, figures, templates and order.
+  whose customers are those of its findings. A customer's pairs that got through in a window are
+  counted exactly. An incident is over exactly when its last finding is followed by 20 such pairs of
+  its customers under the threshold. Passing each step's results to the next, and that no finding,
+  customer or pair is lost on the way, are only tested. So are an incident's label, times, figures,
+  templates and order.
 - **Bad rows.** If a row is rejected, as CSV or as an attempt, the digest says INCOMPLETE. A run that
   doesn't fail exits with 1 exactly then. No digest is printed if reading a log failed. That each
   line reaches the reader, noticing several recipients, the number of bad rows, and finding the next
@@ -150,7 +172,7 @@ Proved, for every input:
 The proofs are about runs that don't panic. Overflow and indexes are checked at run time, and so is
 the rule that a recipient has a name, and no `@` in its domain.
 
-Also tested: the totals, whose problem and incidents against slow models, that changing the names in
-a log changes nothing that's printed or saved, reading damaged logs, learning templates, finding new
-ones, runs that share a `--known` file or crash while saving it, a log of a million pairs, and the
-incidents of two million.
+Also tested: the totals, whose problem, incidents and ids against slow models, that changing the
+recipients' names in a log changes nothing that's printed or saved, reading damaged logs, learning
+templates, finding new ones, runs that share a `--known` file or crash while saving it, a log of a
+million pairs, and the incidents of two million.
