@@ -125,48 +125,54 @@ Proved, for every input:
   attempts, or repeating one, doesn't change the outcome. Reading the id and the recipient from a
   row, passing each row on, and which refusal is blamed are only tested.
 - **Totals.** Each total by cause, provider or customer counts every pair in its group exactly once.
-  Naming, ranking and printing the totals are only tested.
-- **Classifying.** A reply is never classed as a bad address if its words hold a policy code, a code
-  or a rule's phrase for a blocked sender, or one of the listed hints of the sender, or if it has an
-  address that was masked as `<address>`. It's unclassified if its status codes and phrases name two
-  causes. The proof starts from the words: reading escaped line breaks, unwrapping and splitting a
-  reply, finding a phrase that a line break splits, reading a code or the rules file, telling a code
-  from a cited section of an RFC, and telling the recipient's address from another are only tested.
-  So is the list of hints, with a reply for each, and that a plain reply does get its cause. A
-  refusal of the sender that has none of these signs can't be told from a bad address.
+  Giving a pair the right provider and customer is only tested. So are naming, ranking and printing
+  the totals.
+- **Classifying.** A reply is unclassified if its status codes and phrases name two causes. It's
+  never a bad address if it has a sign of the sender: a policy code, a code or a rule's phrase for a
+  blocked sender, one of the hints in src/diagnosis.stet, or an address that was masked as
+  `<address>`. A refusal of the sender that has none of these can't be told from a bad address.
+
+  The proof starts from a reply's words. Getting those from its lines and escapes is only tested,
+  as is finding a phrase that a line break splits. So are reading the rules file, telling a status
+  code from another number, what each code means, the list of hints, telling the recipient's address
+  from another, and that a plain reply does get its cause.
 - **Masking.** Each `@` in a reply is masked, along with the run of letters, digits, `.-_+` and
   non-ASCII characters before it. That goes for the other ways to write an `@` that are listed in
-  src/privacy.stet, such as `%40`. Templates are made only from masked replies. No example or
-  template holds an `@`, the printed lists of templates hold none unless a rule's phrase or an id
-  from `--ids` does, and the text that's worked out for the known file holds none unless the file
-  did. Masking a name with other characters, or the recipient's name where it stands alone, is only
-  tested. So are the list of ways to write an `@`, and that the rest of a reply is kept, with its
-  codes and IPv4 addresses.
-- **Ids.** As refusals are collected and merged into templates, an example's time, reply and id
-  always come from one row. Of two rows, the one that's kept is the first by time, then by reply,
-  then by the id's bytes. An id that's been made printable has no ASCII control character. That each
-  row is compared with its own template's example, so that the order of rows doesn't matter, is only
-  tested. So are masking a recipient in an id, keeping the rest of it, and printing it.
+  src/privacy.stet, such as `%40`. Templates are made only from replies that were masked this way,
+  and no example or template holds an `@`. One in a printed list of templates can only come from a
+  rule's phrase or an id, and adding templates to the known file's text adds none.
+
+  That doesn't prove that no recipient can be recognized. Masking the recipient's name where it
+  stands alone, or a name with other characters, is only tested. So are the list of ways to write an
+  `@`, and that the rest of a reply is kept.
+- **Ids.** An example's time, reply and id stay together as refusals are merged into templates. Of
+  two rows, the one that's kept is the first by time, then by reply, then by the id's bytes. An id
+  that's been made printable has no ASCII control character.
+
+  It's only tested that an example starts with its row's own time and id, and that a template gets
+  the earliest of its own examples, whatever the order of rows. So are masking a recipient in an id,
+  keeping the rest of it, and printing it.
 - **Whose problem.** Given each customer's counts, the findings are exactly those of the rule above,
-  with the right figures, and none is left out. So trouble is provider-wide only if at least two
-  customers reach the threshold, and is one customer's only if another is unaffected. If some are
-  affected and the rest have none of that trouble, it isn't provider-wide once the rest have 20
-  pairs for each affected one, counting at most 20 from any customer. Gathering the counts for each
-  provider and cause, and naming the customer, are only tested.
-- **Incidents.** Each step is proved by itself. A pair keeps the time of its earliest attempt, and
-  is put in just the window that holds it. In a window, no pair's trouble is in two findings for a
-  cause, and a provider-wide finding has at least two customers who reach the threshold. Given a
-  subject's findings and its other windows' mail, in order, each finding is in exactly one incident,
-  whose customers are those of its findings. A customer's pairs that got through in a window are
-  counted exactly. An incident is over exactly when its last finding is followed by 20 such pairs of
-  its customers under the threshold. Passing each step's results to the next, and that no finding,
-  customer or pair is lost on the way, are only tested. So are an incident's label, times, figures,
-  templates and order.
+  with the right figures. So trouble is provider-wide only if at least two customers reach the
+  threshold, and is one customer's only if another is unaffected. Nor is it provider-wide if the
+  unaffected customers have none of it, and sent 20 pairs for each affected customer, counting at
+  most 20 from each. Gathering the counts, and naming the customer, are only tested.
+- **Incidents.** A pair is put in just the window of its earliest attempt. In a window, no pair's
+  trouble is in two findings for a cause, a provider-wide finding has at least two customers who
+  reach the threshold, and each customer's pairs that got through are counted exactly. Each finding
+  is in exactly one incident, whose customers are those of its findings. An incident is over exactly
+  when, in the windows after its last finding, 20 pairs got through for those of its customers who
+  were under the threshold.
+
+  Each of these is proved for one step alone. Passing a step's results to the next, in order and
+  with nothing lost, is only tested. So are judging all of a window's pairs together, which incident
+  a finding joins, and that an incident stays over. An incident's label, times, figures, templates
+  and order are only tested too.
 - **Bad rows.** If a row is rejected, as CSV or as an attempt, the digest says INCOMPLETE. A run that
   doesn't fail exits with 1 exactly then. No digest is printed if reading a log failed. That each
   line reaches the reader, noticing several recipients, the number of bad rows, and finding the next
-  row after one, are only tested. Damage that leaves a valid log, as when it's cut off between rows,
-  can't be noticed.
+  row after one, are only tested. Damage that leaves a valid log can't be noticed, as when it's cut
+  off between rows, or inside a last cell that isn't quoted.
 - **Files.** No file is written without `--remember`, or before the digest has been printed.
 
 The proofs are about runs that don't panic. Overflow and indexes are checked at run time, and so is
