@@ -69,3 +69,85 @@ I saw each of these. They follow the written rules or fall in a named gap, but c
 9. **Smaller gaps behave as described.** `550 5.1.1 “ann@x.example” unknown` is unclassified. Swapping
    a pair's two bounces at one moment turns a blocked sender into a bad address. A known `550 mailbox
    is <*>` keeps `550 mailbox is full` from being new.
+
+## 2027-01-08, at 1bf5276
+The code hasn't changed since the review above, so its two bugs are still open. I looked where it
+didn't: learning templates, masking by form, rules files, options, the forms of a recipient, line
+endings and time formats, a known file that's edited by hand or replaced during a run, and providers'
+usual replies.
+
+On 400 random logs, shuffling the rows, splitting them over two files and reordering the columns
+changed nothing that was printed or remembered. On 500 more, no reply with four variants went
+unlearned. I saw no panic, and nothing took over 7 s. That includes a million four-line refusals, a
+million customers, one message to a million recipients, a 4 MB reply, and a known file of 265,000
+templates.
+
+Rows and replies are given as above.
+
+### Bugs, worst first
+**3. A recipient is misread if the person's name has parentheses or the address has quotes.** With
+`--ids`:
+
+    2027-01-07T09:00:00Z,<c42.ann@gmail.com>,ann@gmail.com (Ann Lee (Sales)),acme,bounced,550 5.1.1 <ann@gmail.com>: user unknown
+
+- Right: a bad address at `google`, with `message: <c42.<recipient>>`, as for `ann@gmail.com (Ann
+  Lee)`. NOTES.md allows that form of recipient, has parentheses nest, and masks addresses by rule 4.
+- Seen: the provider is `gmail.com (ann lee`, the reply is unclassified for "another address", and
+  `message: <c42.ann@gmail.com>` shows the whole address. It exits with 0.
+- If one row defers m1 to that recipient and the next delivers m1 to `ann@gmail.com`, that should be
+  one delayed pair, by rule 1. It's two, one waiting and one delivered.
+- `Ann Lee <"ann lee"@x.example>` is in another allowed form. But `550 5.1.1 <"ann lee"@x.example>:
+  user ann lee unknown` is unclassified and prints `user ann lee unknown`, and the id `<c42."ann
+  lee"@x.example>` is shown whole. Without `Ann Lee` in front, all three are right.
+
+**4. Some IPs, dates, hosts and numbers make a known template new again.** Run each line's first reply
+with `--known known.txt --remember`, and then its second:
+
+| First | Second |
+|-|-|
+| `550 5.7.1 Refused, IP:2001:db8::1` | `550 5.7.1 Refused, IP:2001:db8:0:1::25` |
+| `550 Refused 2001:db8::1/64` | `550 Refused 2001:db8:1:2::/64` |
+| `550 Account closed on Thursday, 7 January 2027` | `550 Account closed on Friday, 8 January 2027` |
+| `550 Refused by MX.ACME.EXAMPLE` | `550 Refused by MX.BIRCH.EXAMPLE` |
+| `552 Size 99999 is too big` | `552 Size 100000 is too big` |
+
+- Right: `none` under NEW TEMPLATES. README.md says that IPs, dates, hosts and numbers are masked by
+  their form, and `IP:192.0.2.7` does become `IP:<ip>`.
+- Seen: each second reply is new. The first line gives `IP:<n>:<id>::<n>` and then
+  `IP:<n>:<id>:<n>:<n>::<n>`. `Thursday`, `January` and the hosts are kept as fixed words, and the
+  sizes are `<n>` and then `<id>`.
+
+### For the owner to decide
+I saw each of these. They follow the written rules or fall in a named gap, but could hurt a user.
+
+10. **A temporary error can count as a bad address,** whose owner might then be dropped from a list.
+    `451 4.3.0 <ann@x.example> Unknown error, try later` matches "recipient unknown". `451 4.3.0 Error
+    delivering to user ann@x.example: unknown error` matches "user unknown". `421 Too many invalid
+    recipient addresses from 192.0.2.7, closing connection`, which refuses the sender, matches
+    "invalid recipient". Should a phrase alone make a 4xx reply a bad address?
+11. **A few bad rows can stand for many lost ones.** Take a row that's cut off at `"550 cut`, 100 good
+    rows with no quotes, and a row whose quoted reply starts with a line break. The digest has 1
+    attempt and "1 bad row left out". If that last row's reply is `550 bad char "`, unquoted, the 100
+    are lost with no warning, and it exits with 0. And where two logs are joined by `cat`, and the
+    second has `customer` and `message_id` swapped, 10 pairs became 2, with "1 bad row" for the header.
+12. **An incident can be over though its provider accepted nothing.** Provider p blocks five pairs at
+    09:00. At 10:00 it bounces 20 with `554 Go away`, and they're then delivered through provider q.
+    `--incidents 60` calls p's block `over`. Should only p's own deliveries count?
+13. **A word with just two wordings can become `<*>`, and then hides new ones.** `554 Mail from acme
+    to this site is held`, the same for birch and cobalt, and `… dune to this site is refused` are
+    remembered as `554 Mail from <*> to this site is <*>`. After that, `… is blocklisted` isn't new.
+14. **A rule that can't match is accepted in silence.** `slowdown: try later # added by Bo` misses `451
+    try later`. A phrase that's copied from a template, as `retry in <n> seconds`, misses that
+    template's replies, and one that holds an address misses too. `kullanıcı bulunamadı` misses
+    `KULLANICI BULUNAMADI`, and a Thai phrase is missed inside a sentence.
+15. **The recipient's own name or domain is evidence.** For spam@x.example, `550 5.1.1 user spam
+    unknown` is unclassified, and the evidence line prints the masked name: `"spam" may be about the
+    sender`. For ann@blacklist.example, `connect to mx.blacklist.example[192.0.2.1]:25: Connection
+    timed out` is a blocked sender.
+16. **The recipient's own address can count as another,** which leaves a plain bad address
+    unclassified. It does in `550 5.1.1 %3Cann%40x.example%3E user unknown`, with `\u003c` for the
+    bracket, in `550 5.1.1 User unknown...ann@x.example`, and where a reply to ann@bücher.example has
+    ann@xn--bcher-kva.example. `--ids` prints that last spelling whole.
+17. **Two customers' mail is one pair if they use the same id and recipient.** acme's message 1001 to
+    ann bounces, and birch's 1001 to her is delivered an hour later. The digest has one delayed pair
+    and no bounce, and doesn't list birch. Are the platform's ids unique across customers?
