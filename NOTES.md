@@ -1,10 +1,7 @@
 # Notes
 
 ## Open questions
-- May `--ids` print a recipient's address that's part of an id? The ticket says to show each id as
-  the log has it, but rule 4 masks recipients, and the ticket doesn't lift it. So the address of any
-  of that message's own recipients is masked, as in `<c42.<recipient>>`. The rest can be searched
-  for, and every other id is shown whole.
+None.
 
 ## Rules that must always hold
 1. Each message and recipient pair has one final outcome, however many retries it took, and is
