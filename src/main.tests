@@ -277,6 +277,49 @@ test "the team's rules replace the default ones" with scenarios {
   })
 }
 
+test "a temporary refusal isn't a bad address by a status code alone, or a phrase alone"
+    with scenarios {
+  with_tool(() => {
+    log = log_of("deferred", [
+      ("ann@x.example", "451 4.3.0 <ann@x.example> Unknown error, try later"),
+      (
+        "bob@x.example",
+        "421 Too many invalid recipient addresses from 192.0.2.7, closing connection",
+      ),
+      (
+        "cy@x.example",
+        "450 4.1.1 <cy@x.example>: Recipient address rejected: unverified address: Address verification in progress",
+      ),
+      ("di@x.example", "450 4.1.1 User unknown"),
+      ("eve@x.example", "550 No such user"),
+      ("farid@x.example", "452 Mailbox full"),
+    ])
+    expect printed_templates(log) == """
+      450 4.1.1 User unknown
+          bad address, by 4.1.1, "user unknown"
+          1 pair, 1 refusal, first at 2027-01-07T09:03:00.000Z
+      452 Mailbox full
+          full mailbox, by "mailbox full"
+          1 pair, 1 refusal, first at 2027-01-07T09:05:00.000Z
+      550 No such user
+          bad address, by "no such user"
+          1 pair, 1 refusal, first at 2027-01-07T09:04:00.000Z
+
+      UNCLASSIFIED TEMPLATES
+      421 Too many invalid recipient addresses from <ip>, closing connection
+          conflicting evidence: "invalid recipient" says bad address; 421 says temporary
+          1 pair, 1 refusal, first at 2027-01-07T09:01:00.000Z
+          example: 421 Too many invalid recipient addresses from 192.0.2.7, closing connection
+      450 4.1.1 <recipient>: Recipient address rejected: unverified address: Address verification in progress
+          conflicting evidence: 4.1.1 says bad address; 450 says temporary
+          1 pair, 1 refusal, first at 2027-01-07T09:02:00.000Z
+      451 4.3.0 <recipient> Unknown error, try later
+          conflicting evidence: "recipient unknown" says bad address; 451 says temporary
+          1 pair, 1 refusal, first at 2027-01-07T09:00:00.000Z
+      """
+  })
+}
+
 test "a list that's cut short says so" with scenarios {
   with_tool(() => {
     output = run_command("--top 1", input: bounces(["550 no", "", "", "550 never"])).stdout
