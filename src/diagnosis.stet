@@ -154,6 +154,13 @@ pub fn diagnose(reply: Str, recipient: Recipient, rules: Rules) -> Diagnosis {
     result.verdict.cause() != :bad_address
   }
 
+  // A temporary refusal is only a bad address if a status code and a phrase both say so.
+  claim if codes.reply_code(text) is some(code)
+      and code.starts_with("4")
+      and result.verdict.cause() == :bad_address {
+    has_code(words, :cause(:bad_address)) and rules.phrases.point_to(:cause(:bad_address), words)
+  }
+
   // Evidence for a cause is never passed over, so evidence for two leaves a reply unclassified.
   claim every cause: KnownCause {
     if gives(words, rules, :cause(cause)) {

@@ -14,6 +14,8 @@ fn cause_of(reply: Str, address: Str = "ann@x.example") -> Cause {
   diagnosis_of(reply, address).verdict.cause()
 }
 
+fn sources_of(found: Diagnosis) -> List<Text> { found.clues.map(clue => copy clue.source) }
+
 test "bad addresses" {
   reply = each(
     "550-5.0.0 The email account that you tried to reach does\n550 5.0.0 not exist.",
@@ -179,6 +181,40 @@ test "no rule of the team's can make a refusal of the sender a bad address" {
 test "a code and a phrase that disagree leave it unclassified, as do two of either" {
   reply = each("550 5.1.1 Mailbox full", "550 5.2.2 (5.1.1)", "Over quota, or throttled")
   expect diagnosis_of(reply).verdict == :conflicting
+}
+
+test "a code that starts with 4 changes just a bad address that lacks a status code or a phrase" {
+  rules = Rules.parse("bad_address: gone\nbad_address: left\nfull_mailbox: full")
+  form = each(
+    "CODE TEXT",
+    "CODE-TEXT\nCODE bye",
+    "mx said: CODE: TEXT",
+    "smtp;CODE TEXT",
+    "Got 'CODE TEXT'",
+  )
+  code = each("400", "421", "450", "499")
+  for status in ["", "4.3.0", "4.1.1", "5.1.2", "4.1.1 (4.1.3)", "4.2.2", "4.7.1"] {
+    for phrase in ["", "gone", "gone or left", "full", "gone, bad HELO"] {
+      reply = form.replace("TEXT", "{status} No {phrase}")
+      lasting = diagnosis_of(reply.replace("CODE", "550"), rules: rules)
+      found = diagnosis_of(reply.replace("CODE", code), rules: rules)
+      has_both = status.contains(".1.") and phrase.starts_with("gone")
+      if lasting.verdict == :classified(:bad_address) and not has_both {
+        expect found.verdict == :conflicting
+        expect sources_of(found) == sources_of(lasting) + [code]
+      } else if lasting.verdict == :no_evidence and code == "421" {
+        expect found.verdict == :classified(:slowdown)
+      } else {
+        expect found.verdict == lasting.verdict and found.clues == lasting.clues
+      }
+    }
+  }
+}
+
+test "only a reply's own code makes it temporary" {
+  reply =
+    each("550 mx said: 450 No such user", "No such user in 450 days", "4.1.1 No", "550 4.1.1 No")
+  expect cause_of(reply) == :bad_address
 }
 
 test "a vague reply has no evidence" {

@@ -60,6 +60,14 @@ pub spec fn Phrases.has(self, text: Str, sign: Sign) -> Bool {
     and any phrase in phrases { phrase.words == words and phrase.clue.sign == sign }
 }
 
+// Whether any phrase that was added with this sign is among the words.
+pub spec fn Phrases.point_to(self, sign: Sign, words: [[u8]]) -> Bool {
+  any at, word in words {
+    @by_first_word.get(word) is some(phrases)
+      and any phrase in phrases { phrase.clue.sign == sign and is_run_at(words, phrase.words, at) }
+  }
+}
+
 // Returns false if the phrase has no words.
 pub fn Phrases.add(edit self, phrase: Str, sign: Sign) -> Bool {
   claim if result { @has(phrase, sign) }
