@@ -84,6 +84,9 @@ bare names in its reply may be printed.
 - **Classifying.** Status codes such as 5.1.1 and the rules' phrases are evidence. If they name two
   causes, the template is unclassified. So is a bad address with any hint of the sender: a policy
   code (x.7.x), a word such as "sender" or "blocked", or an address other than the recipient's.
+- **Temporary refusals.** A reply whose own three-digit code starts with 4 is a bad address only if
+  a status code and a phrase both say so, as in `450 4.1.1 User unknown`. With just one of them it's
+  unclassified, and its evidence ends with that code, as in `450 says temporary`.
 - **Templates.** Addresses, IPs, hosts, URLs, ids, numbers and dates are masked by their form. A
   plain word becomes `<*>` once four replies that are otherwise alike differ there.
 - **Whose problem.** For one cause at one provider, a customer is *affected* if at least 5 of its
@@ -108,6 +111,9 @@ bare names in its reply may be printed.
   the retries of mail from 09:00, shows as an incident from 09:00.
 - Windows with too little mail show nothing, since a finding needs at least 5 troubled pairs in one
   window. For a quiet provider, use longer windows.
+- `450 4.1.1 User unknown` is a bad address even if the retry is delivered, and `450 User unknown`
+  is unclassified even if the address is really gone. A reply with no three-digit code isn't taken
+  to be temporary, whatever its status code or the row's status.
 - A bare name in a reply to someone else is printed, as when "user ann unknown" is sent to bob. So is
   an address in base64, or a bare name that's spelled with escapes.
 - In an id, only the addresses of that message's recipients in these logs are masked. A bare name,
@@ -131,11 +137,13 @@ Proved, for every input:
   never a bad address if it has a sign of the sender: a policy code, a code or a rule's phrase for a
   blocked sender, one of the hints in src/diagnosis.stet, or an address that was masked as
   `<address>`. A refusal of the sender that has none of these can't be told from a bad address.
+  If a reply's three-digit code starts with 4, it's a bad address only with both a status code and a
+  phrase for one.
 
   The proof starts from a reply's words. Getting those from its lines and escapes is only tested,
-  as is finding a phrase that a line break splits. So are reading the rules file, telling a status
-  code from another number, what each code means, the list of hints, telling the recipient's address
-  from another, and that a plain reply does get its cause.
+  as is finding a phrase that a line break splits. So are reading the rules file, finding a reply's
+  own code, telling a status code from another number, what each code means, the list of hints,
+  telling the recipient's address from another, and that a plain reply does get its cause.
 - **Masking.** Each `@` in a reply is masked, along with the run of letters, digits, `.-_+` and
   non-ASCII characters before it. That goes for the other ways to write an `@` that are listed in
   src/privacy.stet, such as `%40`. Templates are made only from replies that were masked this way,

@@ -10,8 +10,8 @@ pub table Cause  | label: Str {
 
 pub type KnownCause = Cause where it != :unclassified
 
-// What a clue suggests. `about_sender` names no cause, but it contradicts a bad address.
-pub type Sign = cause(KnownCause) | about_sender
+// What a clue suggests. The last two name no cause, but they contradict a bad address.
+pub type Sign = cause(KnownCause) | about_sender | temporary
 
 // `source` is the code or the phrase that was found.
 pub data Clue { sign: Sign, source: Text }
@@ -29,7 +29,7 @@ spec fn Sign.concerns_sender(self) -> Bool { self is :about_sender | :cause(:blo
 pub fn Sign.contradicts(self, cause: Cause) -> Bool {
   match self {
     :cause(other) => other != cause
-    :about_sender => cause == :bad_address
+    :about_sender | :temporary => cause == :bad_address
   }
 }
 

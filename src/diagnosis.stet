@@ -180,9 +180,26 @@ pub fn diagnose(reply: Str, recipient: Recipient, rules: Rules) -> Diagnosis {
     }
   }
 
+  if causes.judge(clues) == :classified(:bad_address)
+      and codes.reply_code(redacted.text) is some(code)
+      and code.starts_with("4")
+      and not confirms_bad_address(redacted.text, rules) {
+    clues.push(Clue { sign: :temporary, source: code })
+  }
+
   example = redacted.hide_name(spelled)
   with_name = if example.text == redacted.text { none } else { some(redacted) }
   Diagnosis { example, with_name, clues, verdict: causes.judge(clues) }
+}
+
+// Whether a status code and a phrase both say that the address is bad.
+fn confirms_bad_address(text: Str, rules: Rules) -> Bool {
+  plain = evidence_words(text)
+  words = plain.words().list()
+  var phrase_clues = List<Clue>()
+  rules.phrases.find(words, edit phrase_clues)
+  status_clues(words).any(clue => clue.sign == :cause(:bad_address))
+    and phrase_clues.any(clue => clue.sign == :cause(:bad_address))
 }
 
 // What was taken for the start of the recipient's name may have been a line break after all, and a

@@ -320,6 +320,27 @@ test "a temporary refusal isn't a bad address by a status code alone, or a phras
   })
 }
 
+test "a temporary code counts against a team's phrase too, unless something else already does"
+    with scenarios {
+  with_tool(() => {
+    write_file("team.rules", "bad_address: domain not found\n")
+    by_phrase = `conflicting evidence: "domain not found" says bad address`
+    for (reply, evidence) in [
+      ("450 4.1.2 Domain not found", `bad address, by 4.1.2, "domain not found"`),
+      ("Remote server said: 450 Domain not found", "{by_phrase}; 450 says temporary"),
+      (
+        "451 4.1.1 Lookup failed",
+        "conflicting evidence: 4.1.1 says bad address; 451 says temporary",
+      ),
+      ("550 5.1.1 Lookup failed", "bad address, by 5.1.1"),
+      ("450 Domain not found for HELO", "{by_phrase}; \"helo\" may be about the sender"),
+    ] {
+      output = run_command("--rules team.rules", input: bounces([reply])).stdout
+      expect output.contains("\n{reply}\n    {evidence}\n")
+    }
+  })
+}
+
 test "a list that's cut short says so" with scenarios {
   with_tool(() => {
     output = run_command("--top 1", input: bounces(["550 no", "", "", "550 never"])).stdout

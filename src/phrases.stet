@@ -63,8 +63,9 @@ pub spec fn Phrases.has(self, text: Str, sign: Sign) -> Bool {
 // Whether any phrase that was added with this sign is among the words.
 pub spec fn Phrases.point_to(self, sign: Sign, words: [[u8]]) -> Bool {
   any at, word in words {
-    @by_first_word.get(word) is some(phrases)
-      and any phrase in phrases { phrase.clue.sign == sign and is_run_at(words, phrase.words, at) }
+    @by_first_word.get(word) is some(phrases) and any phrase in phrases {
+      phrase.clue.sign == sign and is_run_at(words, phrase.words, at)
+    }
   }
 }
 
@@ -96,6 +97,9 @@ pub fn Phrases.find(self, words: [Str], edit clues: List<Clue>) {
   }
 
   claim (old clues).is_prefix_of(clues)
+
+  // No clue is made up.
+  claim every clue in clues { (old clues).has(clue) or @point_to(clue.sign, words) }
 
   for at, word in words {
     invariant @has_found_before(at, words, clues)

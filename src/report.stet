@@ -236,6 +236,7 @@ fn verdict_with_evidence(template: Template) -> Text {
       sides = clues.map(clue => match clue.sign {
         :cause(cause) => "{clue.source} says {cause.label}"
         :about_sender => "{clue.source} may be about the sender"
+        :temporary => "{clue.source} says temporary"
       })
 
       "conflicting evidence: {sides.join("; ")}"
