@@ -987,3 +987,35 @@ test "a Message-ID is shown whole, but for the address of any of its recipients"
       == ["<7.news@x.example>", "<8.<recipient>>", "<9.<recipient>@acme.example>"]
   })
 }
+
+test "a recipient's name may hold parentheses" with scenarios {
+  with_tool(() => {
+    log = """
+      2027-01-07T09:00:00Z,<c42.ann@gmail.com>,ann@gmail.com (Ann Lee (Sales)),acme,bounced,550 5.1.1 <ann@gmail.com>: user unknown
+      2027-01-07T09:01:00Z,m2,bob@gmail.com (Bob (the (new) boss) Ray),acme,deferred,451 Greylisted
+      2027-01-07T09:11:00Z,m2,bob@gmail.com,acme,delivered,250 ok
+      """
+    output = run_command("", input: header + log).stdout
+    expect output.contains("3 attempts for 2 message and recipient pairs\n")
+    expect output.contains("\ngoogle        2        2  100.0% ")
+    expect output.contains("\n550 5.1.1 <recipient>: user unknown\n    bad address")
+    expect printed_ids(log) == ["m2", "<c42.<recipient>>"]
+  })
+}
+
+test "a quoted address may follow a recipient's name" with scenarios {
+  with_tool(() => {
+    address = `"ann lee"@x.example`
+    (id, named) = (quoted("<c42.{address}>"), quoted("Ann Lee <{address}>"))
+    reply = quoted("550 5.1.1 <{address}>: user ann lee unknown")
+    log = """
+      2027-01-07T09:00:00Z,{id},{named},acme,deferred,451 Greylisted
+      2027-01-07T09:10:00Z,{id},{quoted(address)},acme,deferred,451 Greylisted
+      2027-01-07T09:20:00Z,{id},{named},acme,bounced,{reply}
+      """
+    output = run_command("", input: header + log).stdout
+    expect output.contains("3 attempts for 1 message and recipient pair\n")
+    expect output.contains("\n550 5.1.1 <recipient>: user <recipient> unknown\n    bad address")
+    expect printed_ids(log) == ["<c42.<recipient>>", "<c42.<recipient>>"]
+  })
+}
