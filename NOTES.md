@@ -84,7 +84,8 @@ None.
   recipient's name is also masked straight after an escape, as in `%3Cann%3E`.
 - A log may give a recipient as `<ann@x.example>`, `Ann Lee <ann@x.example>`,
   `ann@x.example (Ann Lee)` or `rfc822;ann@x.example`. A mistyped one, such as `ann@x,example`, is
-  still a recipient.
+  still a recipient. In each form, parentheses nest, an address may be quoted, and a backslash
+  escapes a quote or a parenthesis.
 - In telling whether a row has several recipients, parentheses nest, a backslash inside quotes or
   parentheses escapes what follows it, and a quote or parenthesis that isn't closed sets nothing
   aside.

@@ -71,6 +71,10 @@ and a pair's retries may be spread over several logs.
 | `reply` | What the server said, with its codes. It may be empty, or span lines. `\n`, `\r` and `\t` count as white space, unless the letter starts the recipient's name. |
 | `provider` | Optional. Without it, the provider is the recipient's domain or that domain's group. |
 
+A recipient may be an address alone, or be in one of these forms, which give the same answers:
+`<ann@x.example>`, `Ann Lee <ann@x.example>`, `ann@x.example (Ann Lee)` or `rfc822;ann@x.example`.
+With any other form, such as `mailto:ann@x.example`, a name or an address may be printed.
+
 A row is for one recipient. If its `recipient` has an `@` on each side of a comma or a semicolon,
 leaving aside all that's in double quotes or parentheses, it's a bad row. Other kinds of list, such
 as addresses with only spaces between them, aren't noticed. Such a row counts as one pair, and the

@@ -40,22 +40,52 @@ pub fn Recipient.parse(text: Str) -> Recipient? {
   Recipient { name, domain }
 }
 
-// A log may write `ann@x.example (Ann Lee)`.
+// A log may write `ann@x.example (Ann Lee (Sales))`. The comment is read from its end, since the
+// address may hold parentheses too.
 fn without_comment(text: Str) -> Str {
-  before = text.cut_last('(').0.trim()
-  if text.ends_with(")") and before.has('@') and not before.ends_with("@") { before } else { text }
-}
+  rest = text.strip_suffix(")") else return text
+  first_at_sign = rest.find('@') else return text
+  var address = text, depth = 1
+  for at in reverse first_at_sign..rest.size {
+    if depth == 0 and rest[at] is '@' | '>' { break }
+    if rest[at] is not '(' | ')' or follows_backslash(rest, at) { continue }
 
-// A log may write `<ann@x.example>`, or `Ann Lee <ann@x.example>`. A quoted name may hold a
-// bracket.
-fn without_brackets(text: Str) -> Str {
-  if text.strip_suffix(">") is some(rest)
-      and rest.cut_last('<').1 is some(inside)
-      and not inside.has('"') {
-    return inside
+    // A name's parentheses may not pair up, so the last one may start it, or any after a space.
+    if rest[at] == '(' and (depth == 1 or address.size == text.size or rest[at - 1].is_space()) {
+      before = rest[..at].trim_end()
+      if not before.ends_with("@") { address = before }
+    }
+
+    if depth > 0 {
+      depth += if rest[at] == ')' { 1 } else { -1 }
+    }
   }
 
-  text.trim_prefix("<").trim_suffix(">")
+  address
+}
+
+// A log may write `<ann@x.example>`, or `Ann Lee <ann@x.example>`.
+fn without_brackets(text: Str) -> Str {
+  rest = text.strip_suffix(">") else return text.trim_prefix("<")
+
+  // A quoted address may hold a bracket, and a mistyped one may hold a lone quote.
+  opening = last_unquoted_bracket(rest) else rest.find_last('<') else return rest
+  rest[opening + 1..]
+}
+
+fn last_unquoted_bracket(text: [u8]) -> Int? {
+  var is_quoted = false
+  for at, byte in reverse text {
+    if byte == '<' and not is_quoted { return at }
+    if byte == '"' and not follows_backslash(text, at) { is_quoted = not is_quoted }
+  }
+
+  none
+}
+
+// A backslash that's itself escaped doesn't count.
+fn follows_backslash(text: [u8], at: Int) -> Bool {
+  (at - text[..at].trim_end_chars(`\`).size) % 2 == 1
 }
 
 // Whether there's an @ on each side of a comma or a semicolon.

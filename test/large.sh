@@ -44,3 +44,13 @@ for piece in ["(", "()", '\\""', "@"]:
 END
 "$PROGRAM" long.csv > out
 grep -q '^22 attempts' out
+
+# One recipient, logged with names of megabytes.
+python3 - > long.csv <<'END'
+print("time,message_id,recipient,customer,status,reply")
+for piece in ["(", " (", ")", "()", "\\", "\\(", '\\""', '""', "<", " "]:
+    for form in ["a@x.example ({} (b))", "{} <a@x.example>"]:
+        print(f'2027-01-07T09:00:00Z,m,"{form.format(piece * 1000000)}",acme,delivered,ok')
+END
+"$PROGRAM" long.csv > out
+grep -q '^20 attempts for 1 message' out
