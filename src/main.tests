@@ -436,6 +436,16 @@ test "a template is new until it's remembered" with scenarios {
   })
 }
 
+test "--remember lists every new template, and --top still limits the rest" with scenarios {
+  with_tool(() => {
+    replies = ["550 5.1.1 User unknown", "552 5.2.2 Mailbox full", "554 Not today"]
+    monday = bounces([replies[0]] + replies[..])
+    tuesday = bounces(replies[..] + ["553 Go away", "451 Greylisted"])
+    expect new_templates("--known seen --remember --top 1", monday) == replies.map(it => copy it)
+    expect new_templates("--known seen --top 1", tuesday) == ["451 Greylisted", "... and 1 more"]
+  })
+}
+
 test "a template isn't new just because a run has more or fewer of its variants" with scenarios {
   with_tool(() => {
     one = bounces(["550 list a is held"])
@@ -906,7 +916,8 @@ test "new templates show their ids too, and no id is remembered" with scenarios 
           message: 7c9e6679-7425-40de-944b-e07fc1f90ae7
       ... and 1 more
       """)
-    _ = run_command("--ids --known seen --remember --top 1", input: header + log_with_ids)
+    result = run_command("--ids --known seen --remember --top 1", input: header + log_with_ids)
+    expect result.stdout.contains("    message: 9D11F0B62\n\nCLASSIFIED TEMPLATES\n")
     expect read_file("seen") == known + "550 5.1.1 User unknown\n554 Not today\n"
   })
 }
