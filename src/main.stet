@@ -128,6 +128,13 @@ fn run(options: Options) -> u8 {
   claim if not options.remember { remember never called }
   claim never uses files except [files.read, remember]
 
+  // No template is remembered as new without being shown.
+  claim before remember(_, templates) {
+    last io.write_stdout(text) returned _ and every template in templates {
+      if template.is_new { report.shows(text, template) }
+    }
+  }
+
   // A digest that left out a row says so, and so does the exit code.
   claim before io.write_stdout(text) {
     if met_bad_row() { report.is_marked_incomplete(text) }

@@ -446,6 +446,42 @@ test "--remember lists every new template, and --top still limits the rest" with
   })
 }
 
+type Code = Int where 550 <= it < 570
+type Codes = List<Code> where it.size <= 20
+
+// Replies with different codes never share a template.
+fn bounces_with(codes: [Code]) -> Text {
+  replies = codes.map(code => "{code} {if code % 2 == 0 { "No such user" } else { "No" }}")
+  bounces(replies.map(reply => reply[..]))
+}
+
+// A digest without its new templates.
+fn other_sections(digest: Str) -> (Str, Str?) {
+  (digest.cut_text("\nNEW TEMPLATES\n").0, digest.cut_text("\nCLASSIFIED TEMPLATES\n").1)
+}
+
+test "a run lists as new just what it adds to the file, whatever --top is" (
+  earlier: Codes,
+  later: Codes,
+) with scenarios {
+  with_tool(() => {
+    _ = run_command("--known seen --remember", input: bounces_with(earlier))
+    before = read_file("seen") else panic("it was saved")
+    log = bounces_with(later + List.filled_by(12, at => Code(550 + at)))
+    all = new_templates("--known seen --top 99", log)
+    for top in ["", "--top 1", "--top 3"] {
+      write_file("seen", before)
+      expect new_templates("--known seen --remember {top}", log) == all
+      expect read_file("seen") == before + if all == ["none"] { "" } else { all.join("\n") + "\n" }
+
+      write_file("seen", before)
+      looked = run_command("--known seen {top}", input: log).stdout
+      remembered = run_command("--known seen --remember {top}", input: log).stdout
+      expect other_sections(remembered) == other_sections(looked)
+    }
+  })
+}
+
 test "a template isn't new just because a run has more or fewer of its variants" with scenarios {
   with_tool(() => {
     one = bounces(["550 list a is held"])

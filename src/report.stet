@@ -33,6 +33,8 @@ pub fn render(digest: Digest, top: Top) -> Text {
 
 pub spec fn is_marked_incomplete(text: [u8]) -> Bool { text.contains("\nINCOMPLETE: ") }
 
+pub spec fn shows(text: [u8], template: Template) -> Bool { text.contains(template_text(template)) }
+
 fn heading(digest: Digest) -> Text {
   claim if digest.bad_rows > 0 { is_marked_incomplete(result) }
 
