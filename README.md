@@ -47,7 +47,7 @@ Then the address is masked, so search for the rest: `<c42.ann@x.example>` is `<c
 |-|-|
 | `--rules FILE` | The team's phrase rules and provider groups. They replace [default.rules](default.rules), which explains the format, so start from a copy of it. |
 | `--known FILE` | The templates seen before. Any other is shown as new. |
-| `--remember` | Adds this run's templates to that file, and creates it if need be. |
+| `--remember` | Adds this run's templates to that file, and creates it if need be. NEW TEMPLATES then lists every new one, whatever `--top` says. |
 | `--threshold N` | The percentage of a customer's pairs at which it's affected (10). |
 | `--top N` | How many entries each list shows (10). |
 | `--incidents MINUTES` | Shows incidents, judging the mail in windows of that length. It has to divide 1,440. |
@@ -185,7 +185,9 @@ Proved, for every input:
   line reaches the reader, noticing several recipients, the number of bad rows, and finding the next
   row after one, are only tested. Damage that leaves a valid log can't be noticed, as when it's cut
   off between rows, or inside a last cell that isn't quoted.
-- **Files.** No file is written without `--remember`, or before the digest has been printed.
+- **Files.** No file is written without `--remember`, or before the digest has been printed. The
+  text of each template that's remembered as new is in that digest. Which templates are new, and
+  that they're listed under NEW TEMPLATES, are only tested.
 
 The proofs are about runs that don't panic. Overflow and indexes are checked at run time, and so is
 the rule that a recipient has a name, and no `@` in its domain.

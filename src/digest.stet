@@ -128,6 +128,7 @@ pub fn Intake.digest(
   with_ids: Bool = false,
 ) -> Digest {
   claim result.bad_rows == @bad_rows
+  claim result.has_history == (known is not none)
 
   templates = @templates(known else Known.empty())
   Digest {

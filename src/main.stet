@@ -20,7 +20,7 @@ data Options {
   known: cli.File?,         // the templates seen before, so that the digest can show new ones
   remember: Bool,           // add this run's templates to the --known file, creating it if need be
   threshold: Percent = 10,  // the percentage of a customer's pairs at which it's affected
-  top: Top = 10,            // how many entries each list shows
+  top: Top = 10,            // how many entries each list shows; --remember shows all new templates
   incidents: Minutes?,      // show incidents, judging the mail in windows of this many minutes
   ids: Bool,                // show the id of the message behind each template's example
 } where not remember or known is not none, "--remember needs --known"
@@ -130,9 +130,7 @@ fn run(options: Options) -> u8 {
 
   // No template is remembered as new without being shown.
   claim before remember(_, templates) {
-    last io.write_stdout(text) returned _ and every template in templates {
-      if template.is_new { report.shows(text, template) }
-    }
+    last io.write_stdout(text) returned _ and report.shows_all_new(text, templates)
   }
 
   // A digest that left out a row says so, and so does the exit code.
@@ -153,7 +151,7 @@ fn run(options: Options) -> u8 {
   for log in options.logs { read_log(edit intake, log.file()) }
 
   digest = intake.digest(options.threshold, known, window: options.incidents, with_ids: options.ids)
-  print_digest(report.render(digest, options.top))
+  print_digest(report.render(digest, options.top, lists_all_new: options.remember))
   if options.remember and options.known is some(file) { remember(file, digest.templates) }
 
   if intake.bad_rows == 0 { return 0 }

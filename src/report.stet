@@ -12,9 +12,11 @@ const max_templates_per_incident = 3
 
 pub type Top = Int where it >= 1
 
-// No list has more than `top` entries, and each says what it leaves out.
-pub fn render(digest: Digest, top: Top) -> Text {
+// A list has at most `top` entries, and says what it leaves out. `lists_all_new` lifts that limit
+// for the new templates.
+pub fn render(digest: Digest, top: Top, lists_all_new: Bool) -> Text {
   claim if digest.bad_rows > 0 { is_marked_incomplete(result) }
+  claim if lists_all_new and digest.has_history { shows_all_new(result, digest.templates) }
 
   classified = digest.templates.filter(template => template.verdict is :classified(_))
   unclassified = digest.templates.filter(template => template.verdict is not :classified(_))
@@ -25,7 +27,7 @@ pub fn render(digest: Digest, top: Top) -> Text {
     section("WHOSE PROBLEM", problem_table(digest.problems, top)) + incident_section(digest, top),
     section("TROUBLE BY PROVIDER", group_table("provider", digest.providers, top)),
     section("TROUBLE BY CUSTOMER", group_table("customer", digest.customers, top)),
-    section("NEW TEMPLATES", new_templates(digest, top)),
+    section("NEW TEMPLATES", new_templates(digest, top, lists_all_new)),
     section("CLASSIFIED TEMPLATES", template_list(classified, digest.shown_ids, top)),
     section("UNCLASSIFIED TEMPLATES", template_list(unclassified, digest.shown_ids, top)),
   ].join("\n")
@@ -33,7 +35,11 @@ pub fn render(digest: Digest, top: Top) -> Text {
 
 pub spec fn is_marked_incomplete(text: [u8]) -> Bool { text.contains("\nINCOMPLETE: ") }
 
-pub spec fn shows(text: [u8], template: Template) -> Bool { text.contains(template_text(template)) }
+pub spec fn shows_all_new(text: [u8], templates: [Template]) -> Bool {
+  every template in templates {
+    if template.is_new { text.contains(template_text(template)) }
+  }
+}
 
 fn heading(digest: Digest) -> Text {
   claim if digest.bad_rows > 0 { is_marked_incomplete(result) }
@@ -189,12 +195,15 @@ fn number_table(rows: [List<Text>]) -> Text {
   }))
 }
 
-fn new_templates(digest: Digest, top: Top) -> Text {
+fn new_templates(digest: Digest, top: Top, lists_all: Bool) -> Text {
+  claim if lists_all and digest.has_history { shows_all_new(result, digest.templates) }
+
   if not digest.has_history {
     return "not checked: name a file of known templates with --known\n"
   }
 
-  template_list(digest.templates.filter(template => template.is_new), digest.shown_ids, top)
+  templates = digest.templates.filter(template => template.is_new)
+  template_list(templates, digest.shown_ids, if lists_all { max(top, templates.size) } else { top })
 }
 
 fn template_list(templates: [Template], shown_ids: Map<Text, Text>?, top: Top) -> Text {
@@ -204,21 +213,37 @@ fn template_list(templates: [Template], shown_ids: Map<Text, Text>?, top: Top) -
     not result.has('@')
   }
 
+  claim every template in templates.first_items(top) { result.contains(template_text(template)) }
+
   var text = ""
-  for template in templates.first_items(top) {
-    text.add("{template_text(template)}\n")
-    text.add("    {verdict_with_evidence(template)}\n")
-    text.add("    {template.pairs.with_noun("pair", "pairs")}, ")
-    text.add("{template.refusals.with_noun("refusal", "refusals")}, ")
-    text.add("first at {template.earliest.at}\n")
-    example = template.earliest.reply.text
-    if example != template.text { text.add("    example: {example}\n") }
-    if shown_ids is some(ids) {
-      text.add("    message: {ids[template.earliest.message_id]}\n")
-    }
+  for at, template in templates.first_items(top) {
+    invariant every done in templates[..at] { text.contains(template_text(done)) }
+
+    text.add(template_entry(template, shown_ids))
   }
 
   text + more_line(templates.size, top)
+}
+
+fn template_entry(template: Template, shown_ids: Map<Text, Text>?) -> Text {
+  claim result.starts_with(template_text(template))
+  claim if not template.earliest.clues.any(clue => clue.source.has('@'))
+      and (shown_ids is not some(ids) or every _, id in ids { not id.has('@') }) {
+    not result.has('@')
+  }
+
+  var text = "{template_text(template)}\n"
+  text.add("    {verdict_with_evidence(template)}\n")
+  text.add("    {template.pairs.with_noun("pair", "pairs")}, ")
+  text.add("{template.refusals.with_noun("refusal", "refusals")}, ")
+  text.add("first at {template.earliest.at}\n")
+  example = template.earliest.reply.text
+  if example != template.text { text.add("    example: {example}\n") }
+  if shown_ids is some(ids) {
+    text.add("    message: {ids[template.earliest.message_id]}\n")
+  }
+
+  text
 }
 
 fn template_text(template: Template) -> Str {
