@@ -227,6 +227,20 @@ test "a section of an RFC isn't a status code" {
   expect cause_of("550 5.7.1 Bad HELO, see RFC 5321 section 4.1.1") == :blocked_sender
 }
 
+test "a cited section gives no cause, unless it may be about the sender" {
+  reply = each(
+    "554 5.6.0 Malformed MIME boundary, see RFC 2046 section 5.1.1",
+    "554 Refused under our bulk mail policy, section 5.1.2",
+    "501 Bad greeting, see RFC 2821 sec. 4.1.1",
+    "555 Bad part, see RFC 2046 5.1.3",
+  )
+  expect diagnosis_of(reply).verdict == :no_evidence and diagnosis_of(reply).example.text == reply
+  expect cause_of("550 5.7.1 Client is blocklisted, see our policy, section 5.2.2")
+    == :blocked_sender
+  expect diagnosis_of("550 5.1.1 User unknown, see section 5.7.1").verdict == :conflicting
+  expect cause_of("550 No mailbox here (#5.1.1)") == :bad_address
+}
+
 test "citing any section of SMTP's chapter 4 changes no evidence" {
   reply = each("550 Refused", "550 5.7.1 Refused", "452 4.2.2 Refused", "No, by RFC 822 (#5.1.3)")
   citation = each("RFC5321", "RFC 5321,", "rfc-2821 §", "Section", "rfc5321#section-")
