@@ -254,6 +254,65 @@ test "citing any section of SMTP's chapter 4 changes no evidence" {
   expect diagnosis_of(reply).clues.is_empty() == (reply == "550 Refused")
 }
 
+test "no cited number is evidence, but for those that may be about the sender" {
+  citation = each(
+    "section ",
+    "SECTION: ",
+    "Sec. ",
+    "sec.",
+    "RFC 2046 ",
+    "RFC2046, ",
+    "rfc-822 §",
+    "见RFC 822 ",
+    "rfc2046#section-",
+    "section\n550 ",
+    `sec.\n550 `,
+  )
+  for reply in ["550 Refused", "550 5.0.0 Over quota"] {
+    for class in 4..=5 {
+      for subject in 0..=7 {
+        for detail in [0, 1, 2, 3, 5, 6, 7, 8, 10, 13, 28] {
+          number = "{class}.{subject}.{detail}"
+          counts = subject == 7 or (subject == 1 and detail is 7 | 8)
+          expect diagnosis_of("{reply}, see {citation}{number}.").clues
+            == diagnosis_of(if counts { "{reply} {number}" } else { "{reply}" }).clues
+        }
+      }
+    }
+  }
+}
+
+test "any other number that looks like a status code is taken for one" {
+  before = each(
+    "CommuniGate Pro ",
+    "wait 30 sec ",
+    "wait 30 msec. ",
+    "intersection ",
+    "section 2, ",
+    "RFC ",
+    "RFC 822 says ",
+    "RFC 822 (#",
+    "rfc x 822 ",
+    "section 5.1.1 ",
+    "5.0.0 İſ.发件 sec. 5.1.1, 9 sec ",
+  )
+  expect sources_of(diagnosis_of("550 {before}5.2.2")) == ["5.2.2"]
+}
+
+test "a team's rule for a code doesn't match a cited section, but one for that section does" {
+  (phrase, is_for_section) = each(("5.4.1", false), ("section 5.4.1", true), ("5.4.1 of our", true))
+  rules = Rules.parse("{each("bad_address", "full_mailbox", "slowdown")}: {phrase}")
+  expect sources_of(diagnosis_of("550 See section 5.4.1 of our terms", rules: rules)).size
+    == Int(is_for_section)
+  expect sources_of(diagnosis_of("550 5.4.1 No, see section 5.4.1.", rules: rules)).size
+    == Int(not is_for_section)
+}
+
+test "a number that the team calls a blocked sender counts even where it's cited" {
+  rules = Rules.parse("blocked_sender: 5.4.1")
+  expect diagnosis_of("550 5.1.1 See section 5.4.1", rules: rules).verdict == :conflicting
+}
+
 test "the recipient's address neither adds evidence nor hides any" {
   expect cause_of("550 5.1.1 <spam@blacklist.example>", "spam@blacklist.example") == :bad_address
   expect cause_of("550 5.1.1 Sender unknown", "sender@x.example") == :unclassified
