@@ -54,7 +54,10 @@ None.
   host, a code such as 5.4.1 or an id such as S3150.
 - The recipient's address matches the word "recipient" in a phrase, unless a colon or `...` follows
   it. Then it's a label, and is skipped.
-- A number such as 4.1.3 isn't a status code after "section" or "RFC 5321".
+- Punctuation may stand before a cited section, as in `RFC 5321, §4.1.3`. But "sec" needs its dot,
+  and `(#5.1.3)` is a status code wherever it stands, since that's how qmail ends a reply.
+- A rule that's just a status code doesn't match a cited section, unless it's for a blocked sender.
+  A longer phrase, such as `section 5.4.1`, does.
 - Longer hints of the sender count inside a word too, as in "InvalidSender".
 - A reply's code starts it, or follows a colon or a semicolon, as in `smtp;550`, and may have a colon
   straight after it. It may also come straight after an opening `'` or `"`, if a space, hyphen or

@@ -91,6 +91,8 @@ bare names in its reply may be printed.
 - **Temporary refusals.** A reply whose own three-digit code starts with 4 is a bad address only if
   a status code and a phrase both say so, as in `450 4.1.1 User unknown`. With just one of them it's
   unclassified, and its evidence ends with that code, as in `450 says temporary`.
+- **Cited sections.** A number is no evidence straight after "section", "sec.", or "RFC" and its
+  number. One that may be about the sender (x.7.x, x.1.7 or x.1.8) still counts.
 - **Templates.** Addresses, IPs, hosts, URLs, ids, numbers and dates are masked by their form. A
   plain word becomes `<*>` once four replies that are otherwise alike differ there.
 - **Whose problem.** For one cause at one provider, a customer is *affected* if at least 5 of its
@@ -118,6 +120,8 @@ bare names in its reply may be printed.
 - `450 4.1.1 User unknown` is a bad address even if the retry is delivered, and `450 User unknown`
   is unclassified even if the address is really gone. A reply with no three-digit code isn't taken
   to be temporary, whatever its status code or the row's status.
+- Apart from a cited section, any number that looks like a status code is taken for one, such as the
+  server's version in `CommuniGate Pro 5.1.2`.
 - A bare name in a reply to someone else is printed, as when "user ann unknown" is sent to bob. So is
   an address in base64, or a bare name that's spelled with escapes.
 - In an id, only the addresses of that message's recipients in these logs are masked. A bare name,
@@ -146,8 +150,9 @@ Proved, for every input:
 
   The proof starts from a reply's words. Getting those from its lines and escapes is only tested,
   as is finding a phrase that a line break splits. So are reading the rules file, finding a reply's
-  own code, telling a status code from another number, what each code means, the list of hints,
-  telling the recipient's address from another, and that a plain reply does get its cause.
+  own code, telling a status code from a cited section or another number, what each code means, the
+  list of hints, telling the recipient's address from another, and that a plain reply does get its
+  cause.
 - **Masking.** Each `@` in a reply is masked, along with the run of letters, digits, `.-_+` and
   non-ASCII characters before it. That goes for the other ways to write an `@` that are listed in
   src/privacy.stet, such as `%40`. Templates are made only from replies that were masked this way,

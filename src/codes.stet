@@ -50,23 +50,6 @@ pub fn status_clue(word: Str) -> Clue? {
   Clue { sign: try (try StatusCode.parse(word)).sign(), source: word }
 }
 
-// Servers cite SMTP's own chapter 4, as in "see RFC 5321 4.1.3", and its sections look like codes.
-pub fn is_cited_section(word: Str, before: [Str]) -> Bool {
-  // No code that's about the sender is ever taken for one.
-  claim if result and StatusCode.parse(word) is some(code) {
-    code.sign() != :about_sender and code.sign() != :cause(:blocked_sender)
-  }
-
-  code = StatusCode.parse(word) else return false
-  code.class == 4 and code.subject <= 5 and code.detail <= 5 and ends_with_citation(before)
-}
-
-fn ends_with_citation(words: [Str]) -> Bool {
-  last = words.last() else return false
-  is_number = last.trim_prefix("rfc").parse_digits(10) is not none
-  last == "section" or (is_number and (last.starts_with("rfc") or words.last_items(2)[0] == "rfc"))
-}
-
 // A three-digit code starts a reply, or follows a preamble such as "host mx.example said:".
 fn may_precede_code(previous: Str?) -> Bool {
   previous is not some(before) or before.ends_with(":") or before.ends_with(";")
@@ -160,7 +143,7 @@ pub fn without_codes(line: Str) -> Text {
 
 // Puts a reply on one line. Each line of a long reply repeats its codes, often in the middle of a
 // phrase, so only the first of each is kept.
-pub fn unwrap_lines(reply: Str) -> Text {
+pub fn unwrap_lines(reply: Str, keeps_status_codes: Bool = false) -> Text {
   var words = List<Str>(), first_code: Str? = none, status_code: Str? = none
   for spaced in reply.words() {
     var word = spaced
@@ -187,7 +170,7 @@ pub fn unwrap_lines(reply: Str) -> Text {
       }
     }
 
-    if word.is_empty() or status_code == word { continue }
+    if word.is_empty() or (status_code == word and not keeps_status_codes) { continue }
     if status_code is none and StatusCode.parse(word) is not none { status_code = word }
     words.push(word)
   }

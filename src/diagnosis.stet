@@ -2,8 +2,9 @@
 import printf
 import ./attempts { Recipient }
 import ./causes { Clue, KnownCause, Sign, Verdict, has_sign }
+import ./citations
 import ./codes { StatusCode }
-import ./phrases { Phrases, mentions, plain_words }
+import ./phrases { Phrases, is_evidence, mentions, plain_words }
 import ./privacy { Redacted }
 import ./rules { Rules }
 
@@ -95,11 +96,11 @@ pub type Diagnosis {
   }
 
 // The reply on one line, with its addresses masked.
-fn redact(reply: Str, recipient: Recipient) -> Redacted {
+fn redact(reply: Str, recipient: Recipient, keeps_status_codes: Bool = false) -> Redacted {
   line = if reply.has('\\') {
-    codes.unwrap_lines(privacy.with_plain_spaces(respelled(reply), recipient))
+    codes.unwrap_lines(privacy.with_plain_spaces(respelled(reply), recipient), keeps_status_codes)
   } else {
-    codes.unwrap_lines(reply)
+    codes.unwrap_lines(reply, keeps_status_codes)
   }
 
   privacy.hide_addresses(printf.replace_control_chars(line), recipient)
@@ -118,23 +119,22 @@ fn respelled(text: Str) -> Text {
 
 // The recipient's mask reads as the word "recipient", which suits "<recipient> not found". But in
 // "<recipient>: Unknown error" it's only a label, and no part of what's said.
-fn evidence_words(text: Str) -> Text {
+fn without_labels(text: Str) -> Text {
   mask = privacy.recipient_mask
-  plain_words(text.replace("{mask}:", " ").replace("{mask}...", " "))
+  text.replace("{mask}:", " ").replace("{mask}...", " ")
 }
 
-spec fn has_code(words: [Str], sign: Sign) -> Bool {
+spec fn has_code(words: [Str], sections: Set<Int>, sign: Sign) -> Bool {
   any at, word in words {
-    StatusCode.parse(word) is some(code)
-      and code.sign() == sign
-      and not codes.is_cited_section(word, words[..at])
+    StatusCode.parse(word) is some(code) and code.sign() == sign and not sections.has(at)
   }
 }
 
 // Whether a status code or one of the team's phrases gives this sign, anywhere in the words.
-spec fn gives(words: [Str], rules: Rules, sign: Sign) -> Bool {
-  has_code(words, sign)
-    or any phrase: Text { rules.phrases.has(phrase, sign) and mentions(words, phrase) }
+spec fn gives(words: [Str], sections: Set<Int>, rules: Rules, sign: Sign) -> Bool {
+  has_code(words, sections, sign) or any phrase: Text {
+    rules.phrases.has(phrase, sign) and is_evidence(words, sections, phrase, sign)
+  }
 }
 
 spec fn hints_at_sender(plain: Str) -> Bool {
@@ -144,13 +144,15 @@ spec fn hints_at_sender(plain: Str) -> Bool {
 
 pub fn diagnose(reply: Str, recipient: Recipient, rules: Rules) -> Diagnosis {
   spec text = redact(reply, printable(recipient)).text
-  spec words = evidence_words(text).words().list()
+  spec plain = plain_words(without_labels(text))
+  spec words = plain.words().list()
+  spec sections = citations.find_sections(without_labels(text), words)
 
   // A reply with any sign of the sender is never a bad address.
-  claim if hints_at_sender(evidence_words(text))
+  claim if hints_at_sender(plain)
       or text.contains(privacy.address_mask)
-      or gives(words, rules, :about_sender)
-      or gives(words, rules, :cause(:blocked_sender)) {
+      or gives(words, sections, rules, :about_sender)
+      or gives(words, sections, rules, :cause(:blocked_sender)) {
     result.verdict.cause() != :bad_address
   }
 
@@ -158,12 +160,13 @@ pub fn diagnose(reply: Str, recipient: Recipient, rules: Rules) -> Diagnosis {
   claim if codes.reply_code(text) is some(code)
       and code.starts_with("4")
       and result.verdict.cause() == :bad_address {
-    has_code(words, :cause(:bad_address)) and rules.phrases.point_to(:cause(:bad_address), words)
+    has_code(words, sections, :cause(:bad_address))
+      and rules.phrases.point_to(:cause(:bad_address), words)
   }
 
   // Evidence for a cause is never passed over, so evidence for two leaves a reply unclassified.
   claim every cause: KnownCause {
-    if gives(words, rules, :cause(cause)) {
+    if gives(words, sections, rules, :cause(cause)) {
       result.verdict == :classified(cause) or result.verdict == :conflicting
     }
   }
@@ -173,7 +176,12 @@ pub fn diagnose(reply: Str, recipient: Recipient, rules: Rules) -> Diagnosis {
 
   // Addresses are masked first, so that spam@x.example isn't evidence. The bare name is masked
   // last, or a recipient called "sender" would erase the evidence in "sender unknown".
-  var clues = find_clues(redacted.text, rules)
+  evidence = find_evidence(redacted.text, rules)
+  var clues = take evidence.clues
+  if evidence.cites_section and repeated_status_clue(reply, spelled, rules) is some(clue) {
+    clues.push_unique(clue)
+  }
+
   if causes.judge(clues) is :classified(cause) {
     for clue in clues_across_breaks(redacted.text, rules) {
       if clue.sign.contradicts(cause) { clues.push(clue) }
@@ -183,8 +191,13 @@ pub fn diagnose(reply: Str, recipient: Recipient, rules: Rules) -> Diagnosis {
   if causes.judge(clues) == :classified(:bad_address)
       and codes.reply_code(redacted.text) is some(code)
       and code.starts_with("4")
-      and not confirms_bad_address(redacted.text, rules) {
+      and not evidence.confirms_bad_address {
     clues.push(Clue { sign: :temporary, source: code })
+  }
+
+  // No sign was lost along the way. Without this step, the proof takes over a minute.
+  prove every sign: Sign {
+    if has_sign(find_evidence(text, rules).clues, sign) { has_sign(clues, sign) }
   }
 
   example = redacted.hide_name(spelled)
@@ -192,14 +205,13 @@ pub fn diagnose(reply: Str, recipient: Recipient, rules: Rules) -> Diagnosis {
   Diagnosis { example, with_name, clues, verdict: causes.judge(clues) }
 }
 
-// Whether a status code and a phrase both say that the address is bad.
-fn confirms_bad_address(text: Str, rules: Rules) -> Bool {
-  plain = evidence_words(text)
-  words = plain.words().list()
-  var phrase_clues = List<Clue>()
-  rules.phrases.find(words, edit phrase_clues)
-  status_clues(words).any(clue => clue.sign == :cause(:bad_address))
-    and phrase_clues.any(clue => clue.sign == :cause(:bad_address))
+// Unwrapping leaves out the repeats of the first number that looks like a status code. That one may
+// be a cited section, and a repeat the real code.
+fn repeated_status_clue(reply: Str, recipient: Recipient, rules: Rules) -> Clue? {
+  text = redact(reply, recipient, keeps_status_codes: true).text
+  first = try text.words().first_where(word => StatusCode.parse(word) is not none)
+  clue = try codes.status_clue(first)
+  if find_evidence(text, rules).clues.has(clue) { clue } else { none }
 }
 
 // What was taken for the start of the recipient's name may have been a line break after all, and a
@@ -208,24 +220,38 @@ fn confirms_bad_address(text: Str, rules: Rules) -> Bool {
 fn clues_across_breaks(text: Str, rules: Rules) -> List<Clue> {
   if not text.has('\\') and not codes.has_other_code(text) { return [] }
   spaced = text.replace(`\n`, " ").replace(`\r`, " ").replace(`\t`, " ")
-  find_clues(codes.without_codes(spaced), rules)
+  find_evidence(codes.without_codes(spaced), rules).clues
 }
 
-fn find_clues(text: Str, rules: Rules) -> List<Clue> {
-  spec all_words = evidence_words(text).words().list()
+// A bad address is confirmed if a status code and a phrase both say so.
+data Evidence { clues: List<Clue>, confirms_bad_address: Bool, cites_section: Bool }
+
+fn find_evidence(text: Str, rules: Rules) -> Evidence {
+  spec all_plain = plain_words(without_labels(text))
+  spec all_words = all_plain.words().list()
+  spec cited = citations.find_sections(without_labels(text), all_words)
   claim every sign: Sign {
-    if gives(all_words, rules, sign) { has_sign(result, sign) }
+    if gives(all_words, cited, rules, sign) { has_sign(result.clues, sign) }
   }
 
-  claim if hints_at_sender(evidence_words(text)) or text.contains(privacy.address_mask) {
-    has_sign(result, :about_sender)
+  claim if hints_at_sender(all_plain) or text.contains(privacy.address_mask) {
+    has_sign(result.clues, :about_sender)
   }
 
-  plain = evidence_words(text)
+  claim if result.confirms_bad_address {
+    has_code(all_words, cited, :cause(:bad_address))
+      and rules.phrases.point_to(:cause(:bad_address), all_words)
+  }
+
+  said = without_labels(text)
+  plain = plain_words(said)
   words = plain.words().list()
-  var clues = status_clues(words)
-  rules.phrases.find(words, edit clues)
-  sender_phrases.phrases.find(words, edit clues)
+  sections = citations.find_sections(said, words)
+  var clues = status_clues(words, sections), phrase_clues = List<Clue>()
+  rules.phrases.find(words, sections, edit phrase_clues)
+  confirms_bad_address = says_bad_address(clues) and says_bad_address(phrase_clues)
+  clues.append(phrase_clues)
+  sender_phrases.phrases.find(words, sections, edit clues)
   for stem in sender_stems {
     if plain.contains(stem) {
       clues.push(Clue { sign: :about_sender, source: "\"{stem}\"" })
@@ -242,16 +268,18 @@ fn find_clues(text: Str, rules: Rules) -> List<Clue> {
     clues.push(Clue { sign: :cause(:slowdown), source: "421" })
   }
 
-  clues
+  Evidence { clues, confirms_bad_address, cites_section: not sections.is_empty() }
 }
 
-fn status_clues(words: [Str]) -> List<Clue> {
-  claim every sign: Sign { has_sign(result, sign) == has_code(words, sign) }
+fn says_bad_address(clues: [Clue]) -> Bool { clues.any(clue => clue.sign == :cause(:bad_address)) }
+
+fn status_clues(words: [Str], sections: Set<Int>) -> List<Clue> {
+  claim every sign: Sign { has_sign(result, sign) == has_code(words, sections, sign) }
 
   var clues = List<Clue>()
   for at, word in words {
     clue = codes.status_clue(word) else continue
-    if not codes.is_cited_section(word, words[..at]) { clues.push_unique(clue) }
+    if not sections.has(at) { clues.push_unique(clue) }
   }
 
   clues

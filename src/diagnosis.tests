@@ -304,8 +304,17 @@ test "a team's rule for a code doesn't match a cited section, but one for that s
   rules = Rules.parse("{each("bad_address", "full_mailbox", "slowdown")}: {phrase}")
   expect sources_of(diagnosis_of("550 See section 5.4.1 of our terms", rules: rules)).size
     == Int(is_for_section)
-  expect sources_of(diagnosis_of("550 5.4.1 No, see section 5.4.1.", rules: rules)).size
-    == Int(not is_for_section)
+  expect sources_of(diagnosis_of("550 (5.4.1) See section 5.4.1 of our terms", rules: rules))
+    == ["\"{phrase}\""]
+}
+
+test "a status code counts even if its number is cited too, and the repeat is still left out" {
+  (reply, example) = each(
+    ("550 5.2.2 See section 5.2.2 No such user", "550 5.2.2 See section No such user"),
+    ("550-See section 5.2.2\n550 5.2.2 No such user", "550 See section 5.2.2 No such user"),
+  )
+  expect diagnosis_of(reply).verdict == :conflicting and diagnosis_of(reply).example.text == example
+  expect diagnosis_of("550 See section 5.2.2 and sec. 5.2.2").verdict == :no_evidence
 }
 
 test "a number that the team calls a blocked sender counts even where it's cited" {

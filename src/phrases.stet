@@ -23,6 +23,22 @@ pub fn plain_words(text: Str) -> Text {
   plain
 }
 
+// Returns the spaces and punctuation before each of `words`, which are the text's plain words.
+pub fn gaps_before(words: [Str], text: Str) -> List<Str> {
+  var gaps = List<Str>(), rest = text
+  for word in words {
+    (gap, after) =
+      unicode.split_prefix_where(rest, char => not char.is_digit() and not unicode.is_letter(char))
+    gaps.push(gap)
+    rest = after
+
+    // Folding a word's case may change its size in bytes, but not in characters.
+    for _ in word.chars { _ = rest.next_char() }
+  }
+
+  gaps
+}
+
 fn end_word(edit plain: Text) {
   if not plain.is_empty() and not plain.ends_with(" ") { plain.push(' ') }
 }
@@ -44,6 +60,24 @@ spec fn is_run_at(words: [[u8]], phrase: [[u8]], at: Int) -> Bool {
 
 pub spec fn mentions(words: [[u8]], phrase: Str) -> Bool {
   any at in 0..words.size { is_run_at(words, plain_words(phrase).word_list(), at) }
+}
+
+// A cited section is no evidence by itself, unless the team says that it's about the sender.
+spec fn is_evidence_at(
+  words: [[u8]],
+  sections: Set<Int>,
+  phrase: [[u8]],
+  sign: Sign,
+  at: Int,
+) -> Bool {
+  is_run_at(words, phrase, at)
+    and (phrase.size > 1 or sign.concerns_sender() or not sections.has(at))
+}
+
+pub spec fn is_evidence(words: [[u8]], sections: Set<Int>, phrase: Str, sign: Sign) -> Bool {
+  any at in 0..words.size {
+    is_evidence_at(words, sections, plain_words(phrase).word_list(), sign, at)
+  }
 }
 
 type Phrase { words: List<Text>, clue: Clue }
@@ -87,13 +121,18 @@ pub fn Phrases.add(edit self, phrase: Str, sign: Sign) -> Bool {
   true
 }
 
-// Adds a clue for each phrase that's among `words`, which come from `plain_words`.
-pub fn Phrases.find(self, words: [Str], edit clues: List<Clue>) {
+// Adds a clue for each phrase that's among `words`, which come from `plain_words`. `sections` has
+// the positions of the cited sections.
+pub fn Phrases.find(self, words: [Str], sections: Set<Int>, edit clues: List<Clue>) {
   // No phrase is missed, and no earlier clue is lost.
   claim every phrase: Text {
     every sign: Sign {
-      if @has(phrase, sign) and mentions(words, phrase) { has_sign(clues, sign) }
+      if @has(phrase, sign) and is_evidence(words, sections, phrase, sign) { has_sign(clues, sign) }
     }
+  }
+
+  claim every hint: Text {
+    if @has(hint, :about_sender) and mentions(words, hint) { has_sign(clues, :about_sender) }
   }
 
   claim (old clues).is_prefix_of(clues)
@@ -102,26 +141,46 @@ pub fn Phrases.find(self, words: [Str], edit clues: List<Clue>) {
   claim every clue in clues { (old clues).has(clue) or @point_to(clue.sign, words) }
 
   for at, word in words {
-    invariant @has_found_before(at, words, clues)
+    invariant @has_found_before(at, words, sections, clues)
 
     for index, phrase in @by_first_word.get(word) else continue {
       invariant @by_first_word.get(word) is some(phrases)
-        and has_found(phrases[..index], words, at, clues)
+        and has_found(phrases[..index], words, sections, at, clues)
+
+      if phrase.words.size == 1 and not phrase.clue.sign.concerns_sender() and sections.has(at) {
+        continue
+      }
 
       if starts_with_words(words[at..], phrase.words) { clues.push_unique(phrase.clue) }
     }
   }
 }
 
-spec fn has_found(phrases: [Phrase], words: [[u8]], at: Int, clues: [Clue]) -> Bool {
+spec fn has_found(
+  phrases: [Phrase],
+  words: [[u8]],
+  sections: Set<Int>,
+  at: Int,
+  clues: [Clue],
+) -> Bool {
   every phrase in phrases {
-    if is_run_at(words, phrase.words, at) { clues.has(phrase.clue) }
+    if is_evidence_at(words, sections, phrase.words, phrase.clue.sign, at) {
+      clues.has(phrase.clue)
+    }
   }
 }
 
-spec fn Phrases.has_found_before(self, end: Int, words: [[u8]], clues: [Clue]) -> Bool {
+spec fn Phrases.has_found_before(
+  self,
+  end: Int,
+  words: [[u8]],
+  sections: Set<Int>,
+  clues: [Clue],
+) -> Bool {
   every at in 0..min(end, words.size) {
-    if @by_first_word.get(words[at]) is some(phrases) { has_found(phrases, words, at, clues) }
+    if @by_first_word.get(words[at]) is some(phrases) {
+      has_found(phrases, words, sections, at, clues)
+    }
   }
 }
 

@@ -2,7 +2,7 @@ fn matches(phrase: Str, reply: Str) -> Bool {
   var phrases = Phrases.new(), clues = List<Clue>()
   expect phrases.add(phrase, :about_sender)
   plain = plain_words(reply)
-  phrases.find(plain.words().list(), edit clues)
+  phrases.find(plain.words().list(), Set(), edit clues)
   not clues.is_empty()
 }
 

@@ -54,3 +54,12 @@ for piece in ["(", " (", ")", "()", "\\", "\\(", '\\""', '""', "<", " "]:
 END
 "$PROGRAM" long.csv > out
 grep -q '^20 attempts for 1 message' out
+
+# Replies that cite hundreds of thousands of sections.
+python3 - > long.csv <<END
+print("$header")
+for at, piece in enumerate(["section 5.1.1 ", "sec. 5.2.2, ", "RFC 822 5.1.3;"]):
+    print(f'2027-01-07T09:00:00Z,m{at},ann@x.example,acme,bounced,"{piece * 200000}"')
+END
+"$PROGRAM" long.csv > out
+[ "$(grep -c '^    no code or phrase gives a cause' out)" -eq 3 ]
