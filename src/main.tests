@@ -1066,3 +1066,23 @@ test "a quoted address may follow a recipient's name" with scenarios {
     expect printed_ids(log) == ["<c42.<recipient>>", "<c42.<recipient>>"]
   })
 }
+
+test "a recipient with a Turkish İ is masked and recognized like any other" with scenarios {
+  with_tool(() => {
+    log = """
+      2027-01-07T09:00:00Z,<c42.İpek@x.example>,İpek@x.example,acme,bounced,550 5.1.1 user İpek unknown
+      2027-01-07T09:01:00Z,<c43.İpek@x.example>,İpek@x.example,acme,bounced,550 5.1.1 <İpek@x.example>: user unknown
+      2027-01-07T09:02:00Z,<c44.ALİ.KAYA@x.example>,ALİ.KAYA@x.example,acme,bounced,552 5.2.2 ALİ.KAYA is over quota
+      """
+    expect printed_ids(log) == ["<c43.<recipient>>", "<c42.<recipient>>", "<c44.<recipient>>"]
+    expect run_command("--ids --known seen --remember", input: header + log)
+      == run_command("--ids --known other --remember", input: header + log.replace("İ", "É"))
+    expect read_file("seen") == """
+      # bounce-digest known templates, version 1
+      550 5.1.1 <recipient>: user unknown
+      550 5.1.1 user <recipient> unknown
+      552 5.2.2 <recipient> is over quota
+
+      """
+  })
+}
