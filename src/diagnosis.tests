@@ -1,3 +1,4 @@
+import unicode
 import ./causes { Cause }
 
 const default_rules = Rules.default()
@@ -445,6 +446,33 @@ test "an odd recipient is masked whole, and known as the recipient" {
   found = diagnosis_of("550 5.1.3 {echo} is wrong", address)
   expect found.example.text == "550 5.1.3 <recipient> is wrong"
   expect found.verdict == :classified(:bad_address)
+}
+
+// Expects the recipient to be known in a reply and in an id, with this in its name and its domain.
+fn expect_recognized(letter: Char) {
+  name = "{letter}zq{letter}"
+  address = "{name}@{letter}x.example{letter}"
+  found = diagnosis_of("550 5.1.1 <{address}>: no {name} here", address)
+  expect found.example.text == "550 5.1.1 <recipient>: no <recipient> here"
+  expect found.verdict == :classified(:bad_address)
+
+  recipient = Recipient.parse(address) else panic("that's an address")
+  expect privacy.printable_id("<c42.{address}>", [recipient]) == "<c42.<recipient>>"
+}
+
+test "a recipient is recognized as its row spells it, with each letter that has another case" {
+  // No later plane has such a letter.
+  for code in 0..0x20000 {
+    letter = Char.of(u32(code)) else continue
+    cases = [unicode.lower_char(letter), unicode.upper_char(letter), unicode.fold_char(letter)]
+    if cases.any(other => other != letter) { expect_recognized(letter) }
+  }
+}
+
+test "a recipient is recognized as its row spells it, in any script" (codes: List<u16>) {
+  for code in codes {
+    if Char.of(code) is some(letter) and unicode.is_letter(letter) { expect_recognized(letter) }
+  }
 }
 
 const typos: List<Text> = ["zq", "É", " ", "  ", "\t", "@", ",", ".", ";", "+", "'", "-"]
