@@ -38,7 +38,8 @@ None.
 - Of two refusals that rank the same at the same moment, the later row is blamed. So reordering or
   repeating such rows can change a pair's cause, though not its outcome.
 - The known file has no causes, so a reply that a known `<*>` covers isn't new, whatever its cause.
-- Recipients, providers and phrases ignore case. Customers and message ids don't.
+- Recipients, providers and phrases ignore case. Customers and message ids don't. In a recipient,
+  `İ` is the same letter as `I` and `i`, but `ı` isn't.
 - Of a pair's statuses at the same moment, a bounce beats an expiry, which beats a delivery.
 - A pair belongs to the customer and provider of the refusal that's blamed, or else of its delivery.
 - A row that's logged twice adds to the counts of attempts and refusals, but adds no pair.

@@ -356,7 +356,7 @@ fn names_of(recipient: Recipient) -> List<Str> {
 fn size_of_prefix(text: Str, prefix: Str) -> Int? {
   var rest = text
   for char in prefix.chars {
-    if unicode.fold_char(try rest.next_char()) != unicode.fold_char(char) { return none }
+    if without_case(try rest.next_char()) != without_case(char) { return none }
   }
 
   text.size - rest.size
@@ -365,11 +365,14 @@ fn size_of_prefix(text: Str, prefix: Str) -> Int? {
 fn start_of_suffix(text: Str, suffix: Str) -> Int? {
   var rest = text, wanted = suffix
   while wanted.next_back() is some(char) {
-    if unicode.fold_char(try rest.next_back()) != unicode.fold_char(char) { return none }
+    if without_case(try rest.next_back()) != without_case(char) { return none }
   }
 
   rest.size
 }
+
+// A Recipient is in lower case, which turns İ into i. Folding alone would keep those two apart.
+fn without_case(char: Char) -> Char { unicode.fold_char(unicode.lower_char(char)) }
 
 fn continues_name(byte: u8) -> Bool {
   byte.is_letter() or byte.is_digit() or byte >= 0x80 or byte is '.' | '-' | '_' | '+'
