@@ -19,6 +19,7 @@ None.
 9. One customer's trouble is never a provider-wide incident.
 10. An example's id belongs to a row that got the example's reply at the time shown, whatever the
     order of rows and logs.
+11. No template is remembered as new without being shown.
 
 ## Other rules
 - Mail that got through after a refusal counts as trouble, since that's how a slowdown shows. It's

@@ -73,7 +73,8 @@ and a pair's retries may be spread over several logs.
 
 A recipient may be an address alone, or be in one of these forms, which give the same answers:
 `<ann@x.example>`, `Ann Lee <ann@x.example>`, `ann@x.example (Ann Lee)` or `rfc822;ann@x.example`.
-With any other form, such as `mailto:ann@x.example`, a name or an address may be printed.
+With any other form, such as `mailto:ann@x.example`, a name or an address may be printed. That can
+also happen if a person's name has an `@` or a `>`, and parentheses that don't pair up.
 
 A row is for one recipient. If its `recipient` has an `@` on each side of a comma or a semicolon,
 leaving aside all that's in double quotes or parentheses, it's a bad row. Other kinds of list, such
