@@ -17,7 +17,10 @@ pub fn find_sections(text: Str, words: [Str]) -> Set<Int> {
 
   if sections.is_empty() { return sections }
   gaps = phrases.gaps_before(words, text)
-  sections.retain(at => continues_citation(words[at - 1], gaps[at]))
+
+  // In "not valid by RFC: 553 5.1.3", the 553 is no RFC's number.
+  own_code = codes.reply_code(text)
+  sections.retain(at => own_code != words[at - 1] and continues_citation(words[at - 1], gaps[at]))
   sections
 }
 

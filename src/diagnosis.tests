@@ -300,6 +300,10 @@ test "any other number that looks like a status code is taken for one" {
   expect sources_of(diagnosis_of("550 {before}5.2.2")) == ["5.2.2"]
 }
 
+test "a reply's own code isn't an RFC's number" {
+  expect cause_of("Not valid by RFC: 553{each(" ", "-")}5.1.3 Bad syntax") == :bad_address
+}
+
 test "a team's rule for a code doesn't match a cited section, but one for that section does" {
   (phrase, is_for_section) = each(("5.4.1", false), ("section 5.4.1", true), ("5.4.1 of our", true))
   rules = Rules.parse("{each("bad_address", "full_mailbox", "slowdown")}: {phrase}")
