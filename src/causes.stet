@@ -24,7 +24,7 @@ pub fn Verdict.cause(self) -> Cause {
   if self is :classified(cause) { cause } else { :unclassified }
 }
 
-pub fn Sign.concerns_sender(self) -> Bool { self is :about_sender | :cause(:blocked_sender) }
+pub spec fn Sign.concerns_sender(self) -> Bool { self is :about_sender | :cause(:blocked_sender) }
 
 pub fn Sign.contradicts(self, cause: Cause) -> Bool {
   match self {

@@ -147,10 +147,8 @@ pub fn Phrases.find(self, words: [Str], sections: Set<Int>, edit clues: List<Clu
       invariant @by_first_word.get(word) is some(phrases)
         and has_found(phrases[..index], words, sections, at, clues)
 
-      if phrase.words.size == 1 and not phrase.clue.sign.concerns_sender() and sections.has(at) {
-        continue
-      }
-
+      is_about_sender = phrase.clue.sign is :about_sender | :cause(:blocked_sender)
+      if phrase.words.size == 1 and not is_about_sender and sections.has(at) { continue }
       if starts_with_words(words[at..], phrase.words) { clues.push_unique(phrase.clue) }
     }
   }
