@@ -8,7 +8,7 @@ import server/scenarios {
 const header = "time,message_id,recipient,customer,status,reply\n"
 const delivery = "2027-01-07T09:00:00Z,m1,ann@x.example,acme,delivered,250 ok\n"
 
-fn with_tool(scene: fn()) {
+pub fn with_tool(scene: fn()) {
   scenarios.run(main, autostart: false, files: [("log.csv", header + delivery)], scene)
 }
 
@@ -277,6 +277,14 @@ test "the team's rules replace the default ones" with scenarios {
   })
 }
 
+test "a domain can't belong to two providers" with scenarios {
+  with_tool(() => {
+    write_file("team.rules", "provider one: x.example\nprovider two: X.example\n")
+    expect run_command("--rules team.rules log.csv")
+      == refused("team.rules:2: x.example already belongs to one")
+  })
+}
+
 test "a temporary refusal isn't a bad address by a status code alone, or a phrase alone"
     with scenarios {
   with_tool(() => {
@@ -507,6 +515,12 @@ test "a wrong --known is refused, and left alone" with scenarios {
     expect run_command("--known log.csv --remember log.csv")
       == refused("log.csv: this isn't a file of known templates")
     expect read_file("log.csv") == header + delivery
+
+    write_file("notes.txt", "Call the postmaster\n")
+    expect run_command("--known notes.txt --remember", input: bounces(["550 5.1.1 User unknown"]))
+      == refused("notes.txt: this isn't a file of known templates")
+    expect read_file("notes.txt") == "Call the postmaster\n"
+
     expect run_command("--known gone log.csv") == refused("gone: no such file or folder")
     expect run_command("--remember log.csv").stderr.contains("--remember needs --known")
   })
