@@ -1,4 +1,4 @@
-import ./attempts { Recipient }
+import ./recipients { Recipient }
 import ./rules { Rules }
 
 const default_rules = Rules.default()

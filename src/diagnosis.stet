@@ -1,11 +1,11 @@
 // Turns a server's raw reply into a printable example and a verdict on its cause.
 import printf
-import ./attempts { Recipient }
 import ./causes { Clue, KnownCause, Sign, Verdict, has_sign }
 import ./citations
 import ./codes { StatusCode }
 import ./phrases { Phrases, is_evidence, mentions, plain_words }
 import ./privacy { Redacted }
+import ./recipients { Recipient }
 import ./rules { Rules }
 
 // A reply with one of these may be about the sender, so it's never taken for a bad address. They

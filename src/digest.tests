@@ -1,8 +1,9 @@
 // Compares the digest with a slow model, which is written from README.md and shares no code with
 // it, except for `scope.findings`, which has a model of its own.
 import random
-import ./attempts { Recipient, Status }
+import ./attempts { Status }
 import ./ledger { Outcome }
+import ./recipients { Recipient }
 
 table Reply | text: Str                  | cause: Cause {
   unknown   | "550 5.1.1 User unknown"   | :bad_address

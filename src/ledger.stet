@@ -1,7 +1,8 @@
 // Keeps one entry for each message and recipient pair, whatever order its attempts come in.
-import ./attempts { Recipient, Status }
+import ./attempts { Status }
 import ./catalog { ShapeId }
 import ./causes { Cause, Verdict }
+import ./recipients { Recipient }
 
 // A pair is `delayed` if it was delivered, but also refused at least once.
 pub type Outcome = delivered | delayed | waiting | bounced | expired

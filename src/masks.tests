@@ -1,4 +1,4 @@
-import ./attempts { Recipient }
+import ./recipients { Recipient }
 
 fn shape(reply: Str) -> Text {
   shape_of(privacy.hide_addresses(reply, Recipient { name: "ann", domain: "x.example" }))

@@ -4,9 +4,9 @@ part proofs/privacy
 import addr
 import printf
 import unicode
-import ./attempts { Recipient }
 import ./codes { StatusCode }
 import ./phrases
+import ./recipients { Recipient }
 
 pub const recipient_mask = "<recipient>"
 pub const address_mask = "<address>"
