@@ -73,3 +73,12 @@ test "a stray mark in a person's name, or in a mistyped address, doesn't move th
 }
 
 expect Recipient.parse("ann@(x.example)") == Recipient { name: "ann", domain: "(x.example)" }
+
+test without_comment {
+  "ann@x(y)z(Ann(Lee))"     => "ann@x(y)z"
+  "ann@x (Ann (Lee)"        => "ann@x"
+  "ann@x (Ann) Lee)"        => "ann@x"
+  "ann@x(y)z(Ann) Lee)"     => "ann@x(y)z"
+  "a@b (old) <ann@x> (Ann)" => "a@b (old) <ann@x>"
+  `ann@x \(Ann)`            => `ann@x \(Ann)`
+}
