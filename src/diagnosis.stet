@@ -3,10 +3,12 @@ import printf
 import ./causes { Clue, KnownCause, Sign, Verdict, has_sign }
 import ./citations
 import ./codes { StatusCode }
+import ./escapes
 import ./phrases { Phrases, is_evidence, mentions, plain_words }
 import ./privacy { Redacted }
 import ./recipients { Recipient }
 import ./rules { Rules }
+import ./spellings
 
 // A reply with one of these may be about the sender, so it's never taken for a bad address. They
 // aren't in the team's rules, so that no edit there can lose them. Many servers can't send an
@@ -120,7 +122,7 @@ fn respelled(text: Str) -> Text {
 // The recipient's mask reads as the word "recipient", which suits "<recipient> not found". But in
 // "<recipient>: Unknown error" it's only a label, and no part of what's said.
 fn without_labels(text: Str) -> Text {
-  mask = privacy.recipient_mask
+  mask = spellings.recipient_mask
   text.replace("{mask}:", " ").replace("{mask}...", " ")
 }
 
@@ -150,7 +152,7 @@ pub fn diagnose(reply: Str, recipient: Recipient, rules: Rules) -> Diagnosis {
 
   // A reply with any sign of the sender is never a bad address.
   claim if hints_at_sender(plain)
-      or text.contains(privacy.address_mask)
+      or text.contains(spellings.address_mask)
       or gives(words, sections, rules, :about_sender)
       or gives(words, sections, rules, :cause(:blocked_sender)) {
     result.verdict.cause() != :bad_address
@@ -219,7 +221,7 @@ fn repeated_status_clue(reply: Str, recipient: Recipient, rules: Rules) -> Clue?
 // against the cause, so such a reply is read again without them.
 fn clues_across_breaks(text: Str, rules: Rules) -> List<Clue> {
   if not text.has('\\') and not codes.has_other_code(text) { return [] }
-  spaced = text.replace(`\n`, " ").replace(`\r`, " ").replace(`\t`, " ")
+  spaced = escapes.with_plain_spaces(text, is_plain_letter: _ => false)
   find_evidence(codes.without_codes(spaced), rules).clues
 }
 
@@ -234,7 +236,7 @@ fn find_evidence(text: Str, rules: Rules) -> Evidence {
     if gives(all_words, cited, rules, sign) { has_sign(result.clues, sign) }
   }
 
-  claim if hints_at_sender(all_plain) or text.contains(privacy.address_mask) {
+  claim if hints_at_sender(all_plain) or text.contains(spellings.address_mask) {
     has_sign(result.clues, :about_sender)
   }
 
@@ -259,7 +261,7 @@ fn find_evidence(text: Str, rules: Rules) -> Evidence {
   }
 
   // An address that isn't the recipient's may be the sender's.
-  if text.contains(privacy.address_mask) {
+  if text.contains(spellings.address_mask) {
     clues.push(Clue { sign: :about_sender, source: "another address" })
   }
 

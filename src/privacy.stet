@@ -5,30 +5,16 @@ import addr
 import printf
 import unicode
 import ./codes { StatusCode }
-import ./phrases
+import ./escapes
 import ./recipients { Recipient }
-
-pub const recipient_mask = "<recipient>"
-pub const address_mask = "<address>"
+import ./spellings {
+  address_mask, at_signs, find_word, joins_words, names_of, recipient_mask, size_of_prefix,
+  spellings_of, start_of_suffix,
+}
 
 // An address has to have an @, so text without one holds no address.
 pub type Redacted { pub readonly text: Text }
   claim not @text.has('@')
-
-// Other ways that servers write an @.
-const at_signs: List<Text> = [
-  "%40",
-  "%2540",
-  "&#64;",
-  "&#064;",
-  "&#x40;",
-  "&commat;",
-  `\u0040`,
-  "＠",
-  "﹫",
-  "[at]",
-  "(at)",
-]
 
 // An id that's built like a return path writes ann@x.example as ann=x.example.
 const at_signs_in_ids: List<Text> = at_signs + ["@", "="]
@@ -36,9 +22,6 @@ const at_signs_in_ids: List<Text> = at_signs + ["@", "="]
 const name_ends = ascii_set(" \t\r\n<>()[],;:")
 const digits = ascii_set("0123456789")
 const digits_and_dots = ascii_set("0123456789.")
-
-// This is enough for any character by its number, as in &#x10FFFF;.
-const max_entity_size = 10
 
 // Puts a space for each \n, \r and \t, which is how many logs write white space. One whose letter
 // belongs to the recipient, as in CORP\nancy, is left, or the rest of the name wouldn't be masked.
@@ -52,20 +35,7 @@ pub fn with_plain_spaces(reply: Str, recipient: Recipient) -> Text {
     }
   }
 
-  var plain = "", done = 0
-  for at in 0..reply.size {
-    if is_escaped_space(reply, at) and not is_recipient[at + 1] {
-      plain.add(reply[done..at])
-      plain.push(' ')
-      done = at + 2
-    }
-  }
-
-  plain + reply[done..]
-}
-
-fn is_escaped_space(text: [u8], at: Int) -> Bool {
-  text[at] == '\\' and text.get(at + 1) is some('n' | 'r' | 't')
+  escapes.with_plain_spaces(reply, is_plain_letter: at => is_recipient[at])
 }
 
 // Masks the recipient's address as <recipient>, and any other as <address>.
@@ -175,18 +145,12 @@ fn find_extent(before: Str, tail: Str, recipient: Recipient) -> (Int, Int, Bool)
   }
 
   while start > 0
-      and (not name_ends.has(before[start - 1]) or ends_with_entity(before.bytes[..start])) {
+      and (not name_ends.has(before[start - 1])
+        or escapes.ends_with_entity(before.bytes[..start])) {
     start -= 1
   }
 
   (start, domain_size(tail), false)
-}
-
-// The semicolon of an HTML escape, as in o&#39;brien, doesn't end a name.
-fn ends_with_entity(text: [u8]) -> Bool {
-  text.last_items(max_entity_size).cut_last('&').1 is some(entity)
-    and entity.strip_suffix(";") is some(name)
-    and name.all(byte => byte.is_letter() or byte.is_digit() or byte == '#')
 }
 
 fn domain_size(text: Str) -> Int {
@@ -288,7 +252,10 @@ fn find_number(text: Str, from: Int) -> (Int, Int)? {
 }
 
 fn is_status_code_or_ip(text: Str, start: Int, end: Int) -> Bool {
-  if start > 0 and text[start - 1].is_letter() and not follows_escape(text, start) { return false }
+  if start > 0 and text[start - 1].is_letter() and not escapes.follows_escape(text, start) {
+    return false
+  }
+
   if end < text.size and text[end].is_letter() { return false }
   StatusCode.parse(text[start..end]) is not none or addr.parse(text[start..end]) is not none
 }
@@ -306,80 +273,8 @@ fn hide_word(text: Str, word: Str) -> Text {
   hidden + rest
 }
 
-// Returns the start and end of the first `word` that isn't part of a longer one, or of a mask.
-fn find_word(text: Str, word: Str) -> (Int, Int)? {
-  var previous = ' '
-  for (start, char) in unicode.char_indices(text) {
-    is_boundary = not joins_words(previous) or follows_escape(text, start)
-    previous = char
-    if not is_boundary { continue }
-    end = start + (size_of_prefix(text[start..], word) else continue)
-    if text.bytes.decode_char(end) is some((next, _)) and joins_words(next) { continue }
-    if text[..start].ends_with("<") and text[end..].starts_with(">") {
-      if text[start - 1..end + 1] != address_mask { return (start - 1, end + 1) }
-    } else {
-      return (start, end)
-    }
-  }
-
-  none
-}
-
-// A link or a quoted reply may write <ann> as %3Cann%3E, and the C is no part of a word.
-fn follows_escape(text: [u8], at: Int) -> Bool {
-  if at < 2 { return false }
-  if text[at - 2] == '\\' { return is_escaped_space(text, at - 2) }
-
-  lead = text[..at - 2]
-  (lead.ends_with("%") or lead.ends_with("=") or lead.ends_with(`\x`) or lead.ends_with(`\u00`))
-    and text[at - 2..at].parse_digits(16) is not none
-}
-
-fn spellings_of(recipient: Recipient) -> List<Text> {
-  names = names_of(recipient)
-  names.map(name => "{name}@{recipient.domain}") + names.map(name => copy name)
-}
-
-// A server may echo ann+news as it is, or as ann. A quoted name may lose its quotes, and unwrapping
-// a reply takes the start of 550-ann for a repeated code.
-fn names_of(recipient: Recipient) -> List<Str> {
-  unquoted = recipient.name.trim_chars("\"").trim()
-  var names: List<Str> = [recipient.name]
-  for name in [unquoted, codes.after_code(unquoted), unquoted.cut('+').0] {
-    if not name.is_empty() { names.push_unique(name) }
-  }
-
-  names
-}
-
-// These two ignore case, which can change how many bytes a letter takes.
-fn size_of_prefix(text: Str, prefix: Str) -> Int? {
-  var rest = text
-  for char in prefix.chars {
-    if without_case(try rest.next_char()) != without_case(char) { return none }
-  }
-
-  text.size - rest.size
-}
-
-fn start_of_suffix(text: Str, suffix: Str) -> Int? {
-  var rest = text, wanted = suffix
-  while wanted.next_back() is some(char) {
-    if without_case(try rest.next_back()) != without_case(char) { return none }
-  }
-
-  rest.size
-}
-
-// A Recipient is in lower case, which turns İ into i. Folding alone would keep those two apart.
-fn without_case(char: Char) -> Char { unicode.fold_char(unicode.lower_char(char)) }
-
 fn continues_name(byte: u8) -> Bool {
   byte.is_letter() or byte.is_digit() or byte >= 0x80 or byte is '.' | '-' | '_' | '+'
-}
-
-fn joins_words(char: Char) -> Bool {
-  char.is_digit() or (unicode.is_letter(char) and not phrases.is_unspaced(char))
 }
 
 spec fn end_of(addresses: [Address]) -> Int { addresses.last()?.end else 0 }
