@@ -1,5 +1,7 @@
 import unicode
 import ./causes { Cause }
+import ./message_ids
+import ./sample_mail { recipient_of }
 
 const default_rules = Rules.default()
 
@@ -8,7 +10,7 @@ fn diagnosis_of(
   address: Str = "ann@x.example",
   rules: Rules = default_rules,
 ) -> Diagnosis {
-  diagnose(reply, Recipient.parse(address) else panic("that's an address"), rules)
+  diagnose(reply, recipient_of(address), rules)
 }
 
 fn cause_of(reply: Str, address: Str = "ann@x.example") -> Cause {
@@ -459,9 +461,7 @@ fn expect_recognized(letter: Char) {
   found = diagnosis_of("550 5.1.1 <{address}>: no {name} here", address)
   expect found.example.text == "550 5.1.1 <recipient>: no <recipient> here"
   expect found.verdict == :classified(:bad_address)
-
-  recipient = Recipient.parse(address) else panic("that's an address")
-  expect privacy.printable_id("<c42.{address}>", [recipient]) == "<c42.<recipient>>"
+  expect message_ids.printable_id("<c42.{address}>", [recipient_of(address)]) == "<c42.<recipient>>"
 }
 
 test "a recipient is recognized as its row spells it, with each letter that has another case" {

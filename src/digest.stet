@@ -7,7 +7,7 @@ import ./incidents { Incident }
 import ./judgments { Subject }
 import ./known { Known }
 import ./ledger { CustomerId, Event, Ledger, PairKey, ProviderId, Route }
-import ./privacy
+import ./message_ids
 import ./rules { Rules }
 import ./scope { Finding, Percent, Tally }
 import ./totals { Counts }
@@ -313,5 +313,5 @@ fn Intake.templates(self, known: Known) -> List<Template> {
 // An id may name another of its message's recipients than the one who got the example's reply.
 fn Intake.shown_ids(self, templates: [Template]) -> Map<Text, Text> {
   recipients = @ledger.recipients_of(templates.map(it => copy it.earliest.message_id))
-  Map.of_pairs(recipients.map((id, own) => (copy id, privacy.printable_id(id, own))))
+  Map.of_pairs(recipients.map((id, own) => (copy id, message_ids.printable_id(id, own))))
 }

@@ -1,3 +1,5 @@
+import ./sample_mail { recipient_of }
+
 type Second = Int where 0 <= it <= 3
 
 fn route_to(provider: u32) -> Route {
@@ -67,9 +69,7 @@ test "a log that's read backward, or twice, has the same outcome" (
   expect pair_of(events + events) == pair_of(events)
 }
 
-fn key_of(message_id: Str, address: Str) -> PairKey {
-  pair_key(message_id, Recipient.parse(address) else panic("that's an address"))
-}
+fn key_of(message_id: Str, address: Str) -> PairKey { pair_key(message_id, recipient_of(address)) }
 
 expect key_of("m1", "<Ann@X.example>") == key_of("m1", "ann@x.example")
 expect key_of("m1", "Ann Lee <ann@x.example>") == key_of("m1", "ann@x.example")

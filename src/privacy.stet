@@ -1,27 +1,20 @@
 // Masks addresses in a server's reply. All later steps see only what this module lets through.
 part proofs/privacy
 
-import addr
-import printf
 import unicode
-import ./codes { StatusCode }
+import ./bare_names
 import ./escapes
 import ./recipients { Recipient }
 import ./spellings {
-  address_mask, at_signs, find_word, joins_words, names_of, recipient_mask, size_of_prefix,
-  spellings_of, start_of_suffix,
+  address_mask, at_signs, find_word, joins_words, recipient_mask, size_of_prefix, spellings_of,
+  start_of_suffix,
 }
 
 // An address has to have an @, so text without one holds no address.
 pub type Redacted { pub readonly text: Text }
   claim not @text.has('@')
 
-// An id that's built like a return path writes ann@x.example as ann=x.example.
-const at_signs_in_ids: List<Text> = at_signs + ["@", "="]
-
 const name_ends = ascii_set(" \t\r\n<>()[],;:")
-const digits = ascii_set("0123456789")
-const digits_and_dots = ascii_set("0123456789.")
 
 // Puts a space for each \n, \r and \t, which is how many logs write white space. One whose letter
 // belongs to the recipient, as in CORP\nancy, is left, or the rest of the name wouldn't be masked.
@@ -61,6 +54,10 @@ pub fn hide_addresses(reply: Str, recipient: Recipient) -> Redacted {
   proof shows_no_at_sign(plain, done, plain.size)
   text.add(plain[done..])
   Redacted { text }
+}
+
+pub fn Redacted.hide_name(self, recipient: Recipient) -> Redacted {
+  Redacted { text: bare_names.hide(@text, recipient) }
 }
 
 fn with_plain_at_signs(reply: Str) -> Text {
@@ -110,21 +107,22 @@ fn next_address(text: Str, from: Size, recipient: Recipient) -> Address? {
   claim if result is some(address) { part_of(text, address.start, address.end).has('@') }
 
   (before, some(tail)) = text[from..].cut('@') else return none
-  (name_start, tail_size, is_recipient) = find_extent(before, tail, recipient)
-  start = from + name_start
-  end = from + before.size + 1 + tail_size
+  extent = find_extent(before, tail, recipient)
+  start = from + extent.name_start
+  end = from + before.size + 1 + extent.domain_size
 
   // A mask has brackets of its own, so it takes the place of those around the address.
   brackets = Int(start > from and text[start - 1] == '<' and text.get(end) == '>')
-  Address { start: start - brackets, end: end + brackets, is_recipient }
+  Address { start: start - brackets, end: end + brackets, is_recipient: extent.is_recipient }
 }
 
-// For the address around an @, returns where it starts in `before`, how much of `tail` it takes,
-// and whether it's the recipient's.
-fn find_extent(before: Str, tail: Str, recipient: Recipient) -> (Int, Int, Bool) {
-  claim 0 <= result.0 <= before.size
-    and (result.0 == 0 or not is_usual_in_names(before[result.0 - 1]))
-  claim 0 <= result.1 <= tail.size
+// How far an address reaches into the text before its @, and the text after it.
+data Extent { name_start: Int, domain_size: Int, is_recipient: Bool }
+
+fn find_extent(before: Str, tail: Str, recipient: Recipient) -> Extent {
+  claim 0 <= result.name_start <= before.size
+    and (result.name_start == 0 or not is_usual_in_names(before[result.name_start - 1]))
+  claim 0 <= result.domain_size <= tail.size
 
   // A bad address is often mistyped, so the recipient's is found by its spelling, and not its form.
   var start = before.size
@@ -133,7 +131,7 @@ fn find_extent(before: Str, tail: Str, recipient: Recipient) -> (Int, Int, Bool)
     name_start = start_of_suffix(before, head) else continue
     is_whole = name_start == 0 or not continues_name(before[name_start - 1])
     if is_whole and size_of_prefix(tail, rest) is some(size) and domain_size(tail) <= size {
-      return (name_start, size, true)
+      return Extent { name_start, domain_size: size, is_recipient: true }
     }
 
     start = min(start, name_start)
@@ -150,7 +148,11 @@ fn find_extent(before: Str, tail: Str, recipient: Recipient) -> (Int, Int, Bool)
     start -= 1
   }
 
-  (start, domain_size(tail), false)
+  Extent { name_start: start, domain_size: domain_size(tail), is_recipient: false }
+}
+
+fn continues_name(byte: u8) -> Bool {
+  byte.is_letter() or byte.is_digit() or byte >= 0x80 or byte is '.' | '-' | '_' | '+'
 }
 
 fn domain_size(text: Str) -> Int {
@@ -167,114 +169,6 @@ fn domain_size(text: Str) -> Int {
   }
 
   size
-}
-
-// Masks the recipient's name where it stands without its domain, as in "user ann is unknown".
-pub fn Redacted.hide_name(self, recipient: Recipient) -> Redacted {
-  var text = copy @text
-  for name in names_of(recipient) {
-    is_number = name.skip(0, digits_and_dots) == name.size
-    text = if is_number { hide_number(text, name) } else { hide_word(text, name) }
-  }
-
-  Redacted { text }
-}
-
-// A Message-ID looks like an address, and has to be searchable. So all that's masked is what spells
-// the address of one of the message's recipients.
-pub fn printable_id(id: Str, recipients: [Recipient]) -> Text {
-  // An id can't start a line of its own, or an escape sequence.
-  claim every byte in result.bytes { byte >= ' ' and byte != 127 }
-
-  var is_private_byte = List.filled(id.size, false)
-  for (start, end) in find_in_id(id, recipients) {
-    for at in start..end { is_private_byte[at] = true }
-  }
-
-  var text = ""
-  for (at, char) in unicode.char_indices(id) {
-    if not is_private_byte[at] {
-      text.push_char(char)
-    } else if at == 0 or not is_private_byte[at - 1] {
-      text.add(recipient_mask)
-    }
-  }
-
-  printf.replace_control_chars(text)
-}
-
-// Returns the start and end of each of the recipients' addresses. They may overlap.
-fn find_in_id(id: Str, recipients: [Recipient]) -> List<(Int, Int)> {
-  var found = List<(Int, Int)>()
-  for (at, _) in unicode.char_indices(id) {
-    sign = at_signs_in_ids.first_where(it => id[at..].starts_with(it)) else continue
-    domain_start = at + sign.size
-    for recipient in recipients {
-      end = domain_start + (size_of_prefix(id[domain_start..], recipient.domain) else continue)
-      for name in names_of(recipient) {
-        for spelling in [copy name, name.percent_encode()] {
-          if start_of_suffix(id[..at], spelling) is some(start) { found.push((start, end)) }
-        }
-      }
-    }
-  }
-
-  found
-}
-
-// A name such as 1 is only looked for between the codes and the IPv4 addresses.
-fn hide_number(text: Str, name: Str) -> Text {
-  claim if not text.has('@') { not result.has('@') }
-
-  code = codes.find_reply_code(text)
-  var hidden = "", done = 0, from = 0
-  while find_number(text, from) is some((start, end)) {
-    from = end
-    if code == (start, end) or is_status_code_or_ip(text, start, end) {
-      hidden.add(hide_word(text[done..start], name))
-      hidden.add(text[start..end])
-      done = end
-    }
-  }
-
-  hidden + hide_word(text[done..], name)
-}
-
-// Returns the start and end of the next run of digits, with any single dots between them.
-fn find_number(text: Str, from: Int) -> (Int, Int)? {
-  start = from + try text[from..].find_in(digits)
-  var end = text.skip(start, digits)
-  while text.get(end) == '.' and text.get(end + 1) is some('0'..='9') {
-    end = text.skip(end + 1, digits)
-  }
-
-  (start, end)
-}
-
-fn is_status_code_or_ip(text: Str, start: Int, end: Int) -> Bool {
-  if start > 0 and text[start - 1].is_letter() and not escapes.follows_escape(text, start) {
-    return false
-  }
-
-  if end < text.size and text[end].is_letter() { return false }
-  StatusCode.parse(text[start..end]) is not none or addr.parse(text[start..end]) is not none
-}
-
-fn hide_word(text: Str, word: Str) -> Text {
-  claim if not text.has('@') { not result.has('@') }
-
-  var hidden = "", rest = text
-  while find_word(rest, word) is some((start, end)) {
-    hidden.add(rest[..start])
-    hidden.add(recipient_mask)
-    rest = rest[end..]
-  }
-
-  hidden + rest
-}
-
-fn continues_name(byte: u8) -> Bool {
-  byte.is_letter() or byte.is_digit() or byte >= 0x80 or byte is '.' | '-' | '_' | '+'
 }
 
 spec fn end_of(addresses: [Address]) -> Int { addresses.last()?.end else 0 }

@@ -1,6 +1,12 @@
-// Made-up mail to one provider, for the tests of judgments and incidents.
+// Made-up mail that several modules' tests share.
 import ./ledger { CustomerId, Event, Pair, ProviderId, Route }
+import ./recipients { Recipient }
 
+pub fn recipient_of(address: Str) -> Recipient {
+  Recipient.parse(address) else panic("that's an address")
+}
+
+// One customer's pairs at one provider.
 pub data Batch { customer: u32, blocked: Int, delivered: Int }
 
 pub fn batch(customer: u32, blocked: Int = 0, delivered: Int = 0) -> Batch {
