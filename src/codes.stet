@@ -143,37 +143,66 @@ pub fn without_codes(line: Str) -> Text {
 
 // Puts a reply on one line. Each line of a long reply repeats its codes, often in the middle of a
 // phrase, so only the first of each is kept.
-pub fn unwrap_lines(reply: Str, keeps_status_codes: Bool = false) -> Text {
-  var words = List<Str>(), first_code: Str? = none, status_code: Str? = none
-  for spaced in reply.words() {
-    var word = spaced
-
-    // A bounce report may put no space before the code, as in "smtp;550".
-    if first_code is none
-        and spaced.cut(';') is (preamble, some(rest))
-        and not starts_with_code(preamble)
-        and starts_with_code(rest) {
-      words.push(spaced[..preamble.size + 1])
-      word = rest
-    }
-
-    if first_code is some(code) {
-      if word.starts_with(code) and starts_with_code(word) { word = after_code(word) }
-    } else if code_start(word, words.last()) is some(start) {
-      end = start + code_size
-      first_code = word[start..end]
-      if word.get(end) == '-' {
-        words.push(word[..end])
-        word = word[end + 1..]
-      } else if status_code is none and StatusCode.parse(after_code(word)) is not none {
-        status_code = after_code(word)
-      }
-    }
-
-    if word.is_empty() or (status_code == word and not keeps_status_codes) { continue }
-    if status_code is none and StatusCode.parse(word) is not none { status_code = word }
-    words.push(word)
+pub fn unwrap_lines(reply: Str) -> Text {
+  var line = Line {}
+  for whole in reply.words() {
+    word = line.read_code(whole)
+    if line.status_code != word { line.add(word) }
   }
 
-  words.join(" ")
+  line.words.join(" ")
+}
+
+// This only leaves out the repeats of the three-digit code.
+pub fn unwrap_with_every_status(reply: Str) -> Text {
+  var line = Line {}
+  for whole in reply.words() {
+    word = line.read_code(whole)
+    line.add(word)
+  }
+
+  line.words.join(" ")
+}
+
+// A reply that's being unwrapped, with the first code of each kind so far.
+type Line { words: List<Str> = [], code: Str? = none, status_code: Str? = none }
+
+fn Line.add(edit self, word: Str) {
+  from word
+
+  if word.is_empty() { return }
+  if @status_code is none and StatusCode.parse(word) is not none { @status_code = word }
+  @words.push(word)
+}
+
+// Notes the reply's code, or drops a repeat of it. Returns the part of the word that's left to add.
+fn Line.read_code(edit self, take whole: Str) -> Str {
+  if @code is some(code) {
+    is_repeat = whole.starts_with(code) and starts_with_code(whole)
+    return if is_repeat { after_code(whole) } else { whole }
+  }
+
+  // A bounce report may put no space before the code, as in "smtp;550".
+  var word = whole
+  if whole.cut(';') is (preamble, some(rest))
+      and not starts_with_code(preamble)
+      and starts_with_code(rest) {
+    @words.push(whole[..preamble.size + 1])
+    word = rest
+  }
+
+  start = code_start(word, @words.last()) else return word
+  end = start + code_size
+  @code = word[start..end]
+  if word.get(end) == '-' {
+    @words.push(word[..end])
+    return word[end + 1..]
+  }
+
+  // "550:5.1.1" stays one word, but its status code is still the first.
+  if @status_code is none and StatusCode.parse(after_code(word)) is not none {
+    @status_code = after_code(word)
+  }
+
+  word
 }

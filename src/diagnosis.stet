@@ -1,5 +1,4 @@
 // Turns a server's raw reply into a printable example and a verdict on its cause.
-import printf
 import ./causes { Clue, KnownCause, Sign, Verdict, has_sign }
 import ./citations
 import ./codes { StatusCode }
@@ -7,6 +6,7 @@ import ./escapes
 import ./phrases { Phrases, is_evidence, mentions, plain_words }
 import ./privacy { Redacted }
 import ./recipients { Recipient }
+import ./replies { Reply }
 import ./rules { Rules }
 import ./spellings
 
@@ -97,28 +97,6 @@ pub type Diagnosis {
     every clue in @clues { not clue.sign.contradicts(cause) }
   }
 
-// The reply on one line, with its addresses masked.
-fn redact(reply: Str, recipient: Recipient, keeps_status_codes: Bool = false) -> Redacted {
-  line = if reply.has('\\') {
-    codes.unwrap_lines(privacy.with_plain_spaces(respelled(reply), recipient), keeps_status_codes)
-  } else {
-    codes.unwrap_lines(reply, keeps_status_codes)
-  }
-
-  privacy.hide_addresses(printf.replace_control_chars(line), recipient)
-}
-
-// The recipient as `redact` would spell it in a reply.
-fn printable(recipient: Recipient) -> Recipient {
-  Recipient { name: respelled(recipient.name), domain: respelled(recipient.domain) }
-}
-
-// The brackets keep a space at either end, as in the name of "ann @x.example".
-fn respelled(text: Str) -> Text {
-  spaced = "<{text}>".words().list().join(" ")
-  printf.replace_control_chars(spaced[1..spaced.size - 1])
-}
-
 // The recipient's mask reads as the word "recipient", which suits "<recipient> not found". But in
 // "<recipient>: Unknown error" it's only a label, and no part of what's said.
 fn without_labels(text: Str) -> Text {
@@ -144,8 +122,8 @@ spec fn hints_at_sender(plain: Str) -> Bool {
     or any stem in sender_stems { plain.contains(stem) }
 }
 
-pub fn diagnose(reply: Str, recipient: Recipient, rules: Rules) -> Diagnosis {
-  spec text = redact(reply, printable(recipient)).text
+pub fn diagnose(logged: Str, recipient: Recipient, rules: Rules) -> Diagnosis {
+  spec text = Reply(logged, recipient).line().text
   spec plain = plain_words(without_labels(text))
   spec words = plain.words().list()
   spec sections = citations.find_sections(without_labels(text), words)
@@ -173,14 +151,14 @@ pub fn diagnose(reply: Str, recipient: Recipient, rules: Rules) -> Diagnosis {
     }
   }
 
-  spelled = printable(recipient)
-  redacted = redact(reply, spelled)
+  reply = Reply(logged, recipient)
+  redacted = reply.line()
 
   // Addresses are masked first, so that spam@x.example isn't evidence. The bare name is masked
   // last, or a recipient called "sender" would erase the evidence in "sender unknown".
   evidence = find_evidence(redacted.text, rules)
   var clues = take evidence.clues
-  if evidence.cites_section and repeated_status_clue(reply, spelled, rules) is some(clue) {
+  if evidence.cites_section and repeated_status_clue(reply, rules) is some(clue) {
     clues.push_unique(clue)
   }
 
@@ -202,15 +180,15 @@ pub fn diagnose(reply: Str, recipient: Recipient, rules: Rules) -> Diagnosis {
     if has_sign(find_evidence(text, rules).clues, sign) { has_sign(clues, sign) }
   }
 
-  example = redacted.hide_name(spelled)
+  example = redacted.hide_name(reply.recipient)
   with_name = if example.text == redacted.text { none } else { some(redacted) }
   Diagnosis { example, with_name, clues, verdict: causes.judge(clues) }
 }
 
 // Unwrapping leaves out the repeats of the first number that looks like a status code. That one may
 // be a cited section, and a repeat the real code.
-fn repeated_status_clue(reply: Str, recipient: Recipient, rules: Rules) -> Clue? {
-  text = redact(reply, recipient, keeps_status_codes: true).text
+fn repeated_status_clue(reply: Reply, rules: Rules) -> Clue? {
+  text = reply.line_with_every_status().text
   first = try text.words().first_where(word => StatusCode.parse(word) is not none)
   clue = try codes.status_clue(first)
   if find_evidence(text, rules).clues.has(clue) { clue } else { none }

@@ -6,7 +6,7 @@ import ./bare_names
 import ./escapes
 import ./recipients { Recipient }
 import ./spellings {
-  address_mask, at_signs, find_word, joins_words, recipient_mask, size_of_prefix, spellings_of,
+  address_mask, at_signs, joins_words, recipient_mask, size_of_prefix, spellings_of,
   start_of_suffix,
 }
 
@@ -15,21 +15,6 @@ pub type Redacted { pub readonly text: Text }
   claim not @text.has('@')
 
 const name_ends = ascii_set(" \t\r\n<>()[],;:")
-
-// Puts a space for each \n, \r and \t, which is how many logs write white space. One whose letter
-// belongs to the recipient, as in CORP\nancy, is left, or the rest of the name wouldn't be masked.
-pub fn with_plain_spaces(reply: Str, recipient: Recipient) -> Text {
-  var is_recipient = List.filled(reply.size, false)
-  for spelling in spellings_of(recipient) {
-    var done = 0
-    while find_word(reply[done..], spelling) is some((start, end)) {
-      for at in done + start..done + end { is_recipient[at] = true }
-      done += end
-    }
-  }
-
-  escapes.with_plain_spaces(reply, is_plain_letter: at => is_recipient[at])
-}
 
 // Masks the recipient's address as <recipient>, and any other as <address>.
 pub fn hide_addresses(reply: Str, recipient: Recipient) -> Redacted {
