@@ -16,7 +16,16 @@ pub type Sign = cause(KnownCause) | about_sender | temporary
 // `source` is the code or the phrase that was found.
 pub data Clue { sign: Sign, source: Text }
 
+// A clue that was found in a reply's words: `size` of them, starting at `at`.
+pub data Match { clue: Clue, at: Int, size: Int }
+
 pub spec fn has_sign(clues: [Clue], sign: Sign) -> Bool { clues.any(clue => clue.sign == sign) }
+
+pub spec fn has_match(matches: [Match], sign: Sign, at: Int, size: Int) -> Bool {
+  any found in matches {
+    found.clue.sign == sign and found.at == at and found.size == size
+  }
+}
 
 pub type Verdict = classified(KnownCause) | no_evidence | conflicting
 

@@ -1,4 +1,5 @@
-// Tells a section that a reply cites, as in "see RFC 5321 4.1.3", from a status code.
+// The rule that a section which a reply cites, as in "see RFC 5321 4.1.3", is no evidence.
+import ./causes { Clue, Match, Sign, has_sign }
 import ./codes { StatusCode }
 import ./phrases
 
@@ -24,10 +25,6 @@ pub fn find_sections(text: Str, words: [Str]) -> Set<Int> {
   sections
 }
 
-spec fn is_sender_code(word: Str) -> Bool {
-  StatusCode.parse(word) is some(code) and code.sign() is some(sign) and sign.concerns_sender()
-}
-
 fn may_be_about_sender(code: StatusCode) -> Bool {
   code.subject == 7 or (code.subject == 1 and code.detail is 7 | 8)
 }
@@ -42,4 +39,36 @@ fn ends_with_citation(words: [Str]) -> Bool {
 // Without its dot, "sec" means seconds. And qmail ends any sentence with its code, as in (#5.1.3).
 fn continues_citation(word: Str, gap: Str) -> Bool {
   (word != "sec" or gap.starts_with(".")) and not gap.ends_with("(#")
+}
+
+// Returns the matches' clues, once each, apart from those that are only a cited section.
+pub fn uncited_clues(take matches: List<Match>, sections: Set<Int>) -> List<Clue> {
+  claim every sign: Sign {
+    has_sign(result, sign) == any found in old matches {
+      found.clue.sign == sign and is_evidence(sign, found.at, found.size, sections)
+    }
+  }
+
+  var clues = List<Clue>()
+  for found in take matches {
+    if counts(found, sections) { clues.push_unique(found.clue) }
+  }
+
+  clues
+}
+
+// A longer phrase may name a section, and a number that a rule calls a blocked sender still counts.
+fn counts(found: Match, sections: Set<Int>) -> Bool {
+  not sections.has(found.at)
+    or found.size > 1
+    or found.clue.sign is :about_sender | :cause(:blocked_sender)
+}
+
+spec fn is_sender_code(word: Str) -> Bool {
+  StatusCode.parse(word) is some(code) and code.sign() is some(sign) and sign.concerns_sender()
+}
+
+// A cited section is no evidence by itself, unless the team says that it's about the sender.
+pub spec fn is_evidence(sign: Sign, at: Int, size: Int, sections: Set<Int>) -> Bool {
+  size > 1 or sign.concerns_sender() or not sections.has(at)
 }

@@ -1,5 +1,5 @@
 // Finds SMTP's codes in a reply, and says what they mean.
-import ./causes { Clue, Sign }
+import ./causes { Clue, Match, Sign, has_match }
 
 const code_size = 3
 const first_digits = ascii_set("45")
@@ -48,6 +48,30 @@ pub fn StatusCode.sign(self) -> Sign? {
 
 pub fn status_clue(word: Str) -> Clue? {
   Clue { sign: try (try StatusCode.parse(word)).sign(), source: word }
+}
+
+pub fn find_status_codes(words: [Str]) -> List<Match> {
+  // It finds each status code that has a sign, and nothing else.
+  claim every found in result {
+    found.size == 1 and 0 <= found.at < words.size and is_code_for(words[found.at], found.clue.sign)
+  }
+
+  claim every at, word in words {
+    every sign: Sign {
+      if is_code_for(word, sign) { has_match(result, sign, at, 1) }
+    }
+  }
+
+  var matches = List<Match>()
+  for at, word in words {
+    if status_clue(word) is some(clue) { matches.push(Match { clue, at, size: 1 }) }
+  }
+
+  matches
+}
+
+pub spec fn is_code_for(word: Str, sign: Sign) -> Bool {
+  StatusCode.parse(word) is some(code) and code.sign() == sign
 }
 
 // A three-digit code starts a reply, or follows a preamble such as "host mx.example said:".

@@ -3,88 +3,13 @@ import ./causes { Clue, KnownCause, Sign, Verdict, has_sign }
 import ./citations
 import ./codes { StatusCode }
 import ./escapes
-import ./phrases { Phrases, is_evidence, mentions, plain_words }
+import ./hints { hints_at_sender }
+import ./phrases { mentions_at, plain_words }
 import ./privacy { Redacted }
 import ./recipients { Recipient }
 import ./replies { Reply }
 import ./rules { Rules }
 import ./spellings
-
-// A reply with one of these may be about the sender, so it's never taken for a bad address. They
-// aren't in the team's rules, so that no edit there can lose them. Many servers can't send an
-// accent, or send it in Latin-1, which reads as U+FFFD.
-const sender_hints: List<Text> = [
-  "mail from",
-  "from address",
-  "from domain",
-  "from header",
-  "envelope from",
-  "return path",
-  "reverse path",
-  "exp�diteur",
-  "mittente",
-  "remetente",
-  "remitente",
-  "发件人",
-  "寄件者",
-  "送信者",
-  "差出人",
-  "your address",
-  "your email address",
-  "your ip",
-  "your network",
-  "your domain",
-  "your server",
-  "your mail server",
-  "your host",
-  "sending address",
-  "sending ip",
-  "sending domain",
-  "client host",
-  "helo",
-  "ehlo",
-  "ptr",
-  "rdns",
-  "reverse dns",
-  "spf",
-  "dkim",
-  "dmarc",
-  "authentication required",
-  "banned",
-  "block list",
-  "black list",
-  "is listed",
-  "rbl",
-  "dnsbl",
-  "spam",
-  "relaying",
-  "relay access",
-  "relay denied",
-  "relay not",
-  "unable to relay",
-]
-
-// These count inside a longer word too, as in "InvalidSender" or "Absenderadresse".
-const sender_stems: List<Text> = [
-  "sender", "originator", "mailfrom", "afzender", "expéditeur", "expediteur", "nadawc",
-  "отправител", "unauthenticated", "reputation", "blocked", "blocklist", "blacklist", "denylist",
-  "spamhaus", "unsolicited",
-]
-
-// The type carries the claim, since a proof can't see how a constant was made.
-type SenderPhrases { phrases: Phrases }
-  claim every hint in sender_hints { @phrases.has(hint, :about_sender) }
-
-const sender_phrases = phrases_about_sender()
-
-fn phrases_about_sender() -> SenderPhrases {
-  var found = Phrases.new()
-  for hint in sender_hints {
-    if not found.add(hint, :about_sender) { panic("each hint has a word") }
-  }
-
-  SenderPhrases { phrases: found }
-}
 
 pub type Diagnosis {
   pub readonly example: Redacted,
@@ -105,21 +30,17 @@ fn without_labels(text: Str) -> Text {
 }
 
 spec fn has_code(words: [Str], sections: Set<Int>, sign: Sign) -> Bool {
-  any at, word in words {
-    StatusCode.parse(word) is some(code) and code.sign() == sign and not sections.has(at)
-  }
+  any at, word in words { codes.is_code_for(word, sign) and not sections.has(at) }
 }
 
 // Whether a status code or one of the team's phrases gives this sign, anywhere in the words.
 spec fn gives(words: [Str], sections: Set<Int>, rules: Rules, sign: Sign) -> Bool {
   has_code(words, sections, sign) or any phrase: Text {
-    rules.phrases.has(phrase, sign) and is_evidence(words, sections, phrase, sign)
+    rules.phrases.has(phrase, sign) and any at in 0..words.size {
+      mentions_at(words, phrase, at)
+        and citations.is_evidence(sign, at, plain_words(phrase).word_list().size, sections)
+    }
   }
-}
-
-spec fn hints_at_sender(plain: Str) -> Bool {
-  (any hint in sender_hints { mentions(plain.words().list(), hint) })
-    or any stem in sender_stems { plain.contains(stem) }
 }
 
 pub fn diagnose(logged: Str, recipient: Recipient, rules: Rules) -> Diagnosis {
@@ -129,7 +50,7 @@ pub fn diagnose(logged: Str, recipient: Recipient, rules: Rules) -> Diagnosis {
   spec sections = citations.find_sections(without_labels(text), words)
 
   // A reply with any sign of the sender is never a bad address.
-  claim if hints_at_sender(plain)
+  claim if hints_at_sender(plain, words)
       or text.contains(spellings.address_mask)
       or gives(words, sections, rules, :about_sender)
       or gives(words, sections, rules, :cause(:blocked_sender)) {
@@ -214,7 +135,7 @@ fn find_evidence(text: Str, rules: Rules) -> Evidence {
     if gives(all_words, cited, rules, sign) { has_sign(result.clues, sign) }
   }
 
-  claim if hints_at_sender(all_plain) or text.contains(spellings.address_mask) {
+  claim if hints_at_sender(all_plain, all_words) or text.contains(spellings.address_mask) {
     has_sign(result.clues, :about_sender)
   }
 
@@ -227,21 +148,11 @@ fn find_evidence(text: Str, rules: Rules) -> Evidence {
   plain = plain_words(said)
   words = plain.words().list()
   sections = citations.find_sections(said, words)
-  var clues = status_clues(words, sections), phrase_clues = List<Clue>()
-  rules.phrases.find(words, sections, edit phrase_clues)
+  var clues = citations.uncited_clues(codes.find_status_codes(words), sections)
+  phrase_clues = citations.uncited_clues(rules.phrases.find(words), sections)
   confirms_bad_address = says_bad_address(clues) and says_bad_address(phrase_clues)
   clues.append(phrase_clues)
-  sender_phrases.phrases.find(words, sections, edit clues)
-  for stem in sender_stems {
-    if plain.contains(stem) {
-      clues.push(Clue { sign: :about_sender, source: "\"{stem}\"" })
-    }
-  }
-
-  // An address that isn't the recipient's may be the sender's.
-  if text.contains(spellings.address_mask) {
-    clues.push(Clue { sign: :about_sender, source: "another address" })
-  }
+  clues.append(hints.find(text, plain, words))
 
   // Servers use 421 for blocks too, so it only counts when nothing else gives a cause.
   if codes.reply_code(text) == "421" and not clues.any(clue => clue.sign is :cause(_)) {
@@ -252,15 +163,3 @@ fn find_evidence(text: Str, rules: Rules) -> Evidence {
 }
 
 fn says_bad_address(clues: [Clue]) -> Bool { clues.any(clue => clue.sign == :cause(:bad_address)) }
-
-fn status_clues(words: [Str], sections: Set<Int>) -> List<Clue> {
-  claim every sign: Sign { has_sign(result, sign) == has_code(words, sections, sign) }
-
-  var clues = List<Clue>()
-  for at, word in words {
-    clue = codes.status_clue(word) else continue
-    if not sections.has(at) { clues.push_unique(clue) }
-  }
-
-  clues
-}

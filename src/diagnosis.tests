@@ -1,5 +1,6 @@
 import unicode
 import ./causes { Cause }
+import ./hints { sender_hints, sender_stems }
 import ./message_ids
 import ./sample_mail { recipient_of }
 

@@ -1,6 +1,6 @@
 // Finds phrases in a reply, by whole words, whatever their case and punctuation.
 import unicode
-import ./causes { Clue, Sign, has_sign }
+import ./causes { Clue, Match, Sign, has_match }
 
 // Returns the text's words in lower case, with a space between them. A dot between digits stays, so
 // 5.1.1 is one word, and isn't found in 10.5.1.1.
@@ -58,26 +58,8 @@ spec fn is_run_at(words: [[u8]], phrase: [[u8]], at: Int) -> Bool {
   0 <= at <= words.size - phrase.size and every k in 0..phrase.size { words[at + k] == phrase[k] }
 }
 
-pub spec fn mentions(words: [[u8]], phrase: Str) -> Bool {
-  any at in 0..words.size { is_run_at(words, plain_words(phrase).word_list(), at) }
-}
-
-// A cited section is no evidence by itself, unless the team says that it's about the sender.
-spec fn is_evidence_at(
-  words: [[u8]],
-  sections: Set<Int>,
-  phrase: [[u8]],
-  sign: Sign,
-  at: Int,
-) -> Bool {
-  is_run_at(words, phrase, at)
-    and (phrase.size > 1 or sign.concerns_sender() or not sections.has(at))
-}
-
-pub spec fn is_evidence(words: [[u8]], sections: Set<Int>, phrase: Str, sign: Sign) -> Bool {
-  any at in 0..words.size {
-    is_evidence_at(words, sections, plain_words(phrase).word_list(), sign, at)
-  }
+pub spec fn mentions_at(words: [[u8]], phrase: Str, at: Int) -> Bool {
+  is_run_at(words, plain_words(phrase).word_list(), at)
 }
 
 type Phrase { words: List<Text>, clue: Clue }
@@ -121,64 +103,50 @@ pub fn Phrases.add(edit self, phrase: Str, sign: Sign) -> Bool {
   true
 }
 
-// Adds a clue for each phrase that's among `words`, which come from `plain_words`. `sections` has
-// the positions of the cited sections.
-pub fn Phrases.find(self, words: [Str], sections: Set<Int>, edit clues: List<Clue>) {
-  // No phrase is missed, and no earlier clue is lost.
+// Finds each phrase that's among `words`, which come from `plain_words`.
+pub fn Phrases.find(self, words: [Str]) -> List<Match> {
+  // No phrase is missed, wherever it stands.
   claim every phrase: Text {
     every sign: Sign {
-      if @has(phrase, sign) and is_evidence(words, sections, phrase, sign) { has_sign(clues, sign) }
+      every at in 0..words.size {
+        if @has(phrase, sign) and mentions_at(words, phrase, at) {
+          has_match(result, sign, at, plain_words(phrase).word_list().size)
+        }
+      }
     }
   }
 
-  claim every hint: Text {
-    if @has(hint, :about_sender) and mentions(words, hint) { has_sign(clues, :about_sender) }
-  }
-
-  claim (old clues).is_prefix_of(clues)
-
   // No clue is made up.
-  claim every clue in clues { (old clues).has(clue) or @point_to(clue.sign, words) }
+  claim every found in result { @point_to(found.clue.sign, words) }
 
+  var matches = List<Match>()
   for at, word in words {
-    invariant @has_found_before(at, words, sections, clues)
+    invariant @has_found_before(at, words, matches)
 
     for index, phrase in @by_first_word.get(word) else continue {
       invariant @by_first_word.get(word) is some(phrases)
-        and has_found(phrases[..index], words, sections, at, clues)
+        and has_found(phrases[..index], words, at, matches)
 
-      is_about_sender = phrase.clue.sign is :about_sender | :cause(:blocked_sender)
-      if phrase.words.size == 1 and not is_about_sender and sections.has(at) { continue }
-      if starts_with_words(words[at..], phrase.words) { clues.push_unique(phrase.clue) }
+      if starts_with_words(words[at..], phrase.words) {
+        matches.push(Match { clue: phrase.clue, at, size: phrase.words.size })
+      }
     }
   }
+
+  matches
 }
 
-spec fn has_found(
-  phrases: [Phrase],
-  words: [[u8]],
-  sections: Set<Int>,
-  at: Int,
-  clues: [Clue],
-) -> Bool {
+spec fn has_found(phrases: [Phrase], words: [[u8]], at: Int, matches: [Match]) -> Bool {
   every phrase in phrases {
-    if is_evidence_at(words, sections, phrase.words, phrase.clue.sign, at) {
-      clues.has(phrase.clue)
+    if is_run_at(words, phrase.words, at) {
+      has_match(matches, phrase.clue.sign, at, phrase.words.size)
     }
   }
 }
 
-spec fn Phrases.has_found_before(
-  self,
-  end: Int,
-  words: [[u8]],
-  sections: Set<Int>,
-  clues: [Clue],
-) -> Bool {
+spec fn Phrases.has_found_before(self, end: Int, words: [[u8]], matches: [Match]) -> Bool {
   every at in 0..min(end, words.size) {
-    if @by_first_word.get(words[at]) is some(phrases) {
-      has_found(phrases, words, sections, at, clues)
-    }
+    if @by_first_word.get(words[at]) is some(phrases) { has_found(phrases, words, at, matches) }
   }
 }
 

@@ -1,9 +1,8 @@
 fn matches(phrase: Str, reply: Str) -> Bool {
-  var phrases = Phrases.new(), clues = List<Clue>()
+  var phrases = Phrases.new()
   expect phrases.add(phrase, :about_sender)
   plain = plain_words(reply)
-  phrases.find(plain.words().list(), Set(), edit clues)
-  not clues.is_empty()
+  not phrases.find(plain.words().list()).is_empty()
 }
 
 test "a phrase matches whole words, whatever their case and punctuation" {
