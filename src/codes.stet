@@ -9,7 +9,8 @@ pub data StatusCode { class: Int, subject: Int, detail: Int }
 
 pub fn StatusCode.parse(word: Str) -> StatusCode? {
   if word.size > 7 or not (word.starts_with("4.") or word.starts_with("5.")) { return none }
-  [class, subject, detail] = word.split('.').list() else return none
+  (class, some(rest)) = word.cut('.') else return none
+  (subject, some(detail)) = rest.cut('.') else return none
   code = StatusCode {
     class: try class.parse_digits(10),
     subject: try subject.parse_digits(10),

@@ -58,6 +58,7 @@ pub fn find(text: Str, rules: Rules) -> Evidence {
 }
 
 pub fn without_labels(text: Str) -> Text {
+  if not text.contains(recipient_mask) { return text }
   text.replace(label_with_colon, " ").replace(label_with_dots, " ")
 }
 
