@@ -9,8 +9,9 @@ import ./known { Known }
 import ./ledger { CustomerId, Event, Ledger, PairKey, ProviderId, Route }
 import ./message_ids
 import ./rules { Rules }
-import ./scope { Finding, Percent, Tally }
+import ./scope { Percent, Tally }
 import ./totals { Counts }
+import ./whose { Whose }
 import ./windows { Minutes, Span }
 
 pub data Period { first: Moment, last: Moment }
@@ -18,15 +19,8 @@ pub data Period { first: Moment, last: Moment }
 // A provider or a customer.
 pub data Group { name: Text, counts: Counts }
 
-// A cause of trouble at a provider. `customer` is none unless the finding is about just one.
-pub data Problem { provider: Text, cause: Cause, customer: Text?, finding: Finding }
-
-// Whose an incident is. It's one customer's if any of its findings said so.
-pub type Whose =
-  | provider_wide(customers: Int)
-  | one_customer(Text)
-  | unclear(Text)
-  | small_customers
+// A cause of trouble at a provider. `others` are the customers that it was compared with.
+pub data Problem { provider: Text, cause: Cause, whose: Whose, tally: Tally, others: Tally? }
 
 // How many of an incident's pairs blame a template, which is given by its position in the digest.
 pub data Blame { template: Int, pairs: Int }
@@ -175,7 +169,7 @@ fn Intake.problems(self, threshold: Percent) -> List<Problem> {
   }
 
   problems.sort_by(it => {
-    (-it.finding.tally.troubled, it.provider[..], Int(it.cause), it.customer else "")
+    (-it.tally.troubled, it.provider[..], Int(it.cause), it.whose.customer() else "")
   })
 
   problems
@@ -190,12 +184,14 @@ fn problems_at(
   tallies =
     customers.map(it => Tally { pairs: it.counts.pairs, troubled: it.counts.with_cause(cause) })
   scope.findings(tallies, threshold).map(finding => {
-    customer: Text? = match finding.scope {
-      :one_customer(at) | :unclear(at) => customers[at].name
-      :provider_wide(_) | :small_customers(_) => none
+    whose: Whose = match finding.scope {
+      :provider_wide(count) => :provider_wide(count)
+      :one_customer(at) => :one_customer(customers[at].name)
+      :unclear(at) => :unclear(customers[at].name)
+      :small_customers(count) => :small_customers(count)
     }
 
-    Problem { provider, cause, customer, finding }
+    Problem { provider, cause, whose, tally: finding.tally, others: finding.others }
   })
 }
 
@@ -222,7 +218,7 @@ fn Intake.incidents(
   }
 
   summaries.sort_by(it => {
-    (-it.tally.troubled, it.span.start, it.provider[..], Int(it.cause), it.whose.rank())
+    (-it.tally.troubled, it.span.start, it.provider[..], Int(it.cause), rank(it.whose))
   })
 
   summaries
@@ -275,6 +271,7 @@ fn Intake.summary(
   }
 }
 
+// It's one customer's if any of its findings said so.
 fn Intake.whose(self, subject: Subject, incident: Incident) -> Whose {
   match subject {
     :provider => :provider_wide(incident.customers.size)
@@ -283,15 +280,15 @@ fn Intake.whose(self, subject: Subject, incident: Incident) -> Whose {
       stood_out = incident.findings.any(finding => finding.scope is :one_customer(_))
       if stood_out { :one_customer(name) } else { :unclear(name) }
     }
-    :pool => :small_customers
+    :pool => :small_customers(incident.customers.size)
   }
 }
 
-fn Whose.rank(self) -> (Int, Str) {
-  match self {
+fn rank(whose: Whose) -> (Int, Str) {
+  match whose {
     :provider_wide(_) => (0, "")
     :one_customer(name) | :unclear(name) => (1, name)
-    :small_customers => (2, "")
+    :small_customers(_) => (2, "")
   }
 }
 

@@ -231,16 +231,9 @@ fn digest_of_campaigns(campaigns: [Campaign], threshold: Percent) -> Digest {
   intake.digest(threshold, known: none)
 }
 
-// Leaves out a customer's position, which depends on the log's order.
 fn describe(problem: Problem) -> Text {
-  Finding { scope, tally, others } = problem.finding
-  kind = match scope {
-    :one_customer(_) => "own"
-    :unclear(_) => "unclear"
-    else => "{scope}"
-  }
-
-  "{problem.provider} {problem.cause} {kind} {problem.customer else "-"} {tally} {others.map(it => "{it}") else "-"}"
+  Problem { provider, cause, whose, tally, others } = problem
+  "{provider} {cause} {whose} {tally} {others.map(it => "{it}") else "-"}"
 }
 
 test "each cause at each provider is judged on its own customers' pairs" (
@@ -262,20 +255,22 @@ test "each cause at each provider is judged on its own customers' pairs" (
       })
 
       for finding in scope.findings(tallies, threshold) {
-        customer: Text? = if finding.scope is :one_customer(at) | :unclear(at) {
-          senders[at].name
-        } else {
-          none
+        whose: Whose = match finding.scope {
+          :provider_wide(count) => :provider_wide(count)
+          :one_customer(at) => :one_customer(senders[at].name)
+          :unclear(at) => :unclear(senders[at].name)
+          :small_customers(count) => :small_customers(count)
         }
 
-        expected.push(describe(Problem { provider, cause, customer, finding }))
+        problem = Problem { provider, cause, whose, tally: finding.tally, others: finding.others }
+        expected.push(describe(problem))
       }
     }
   }
 
   problems = digest_of_campaigns(campaigns, threshold).problems
   expect problems.map(problem => describe(problem)).sorted() == expected.sorted()
-  expect problems.is_sorted_by(problem => -problem.finding.tally.troubled)
+  expect problems.is_sorted_by(problem => -problem.tally.troubled)
 }
 
 // The rest is a slow model of incidents, written from the ticket. It takes every window in turn,
@@ -421,7 +416,7 @@ fn model_incidents(
 fn expect_summary(summary: IncidentSummary, model: ModelIncident, templates: [Template]) {
   whose: Whose = match model.subject {
     "" => :provider_wide(model.customers.size)
-    "~pool" => :small_customers
+    "~pool" => :small_customers(model.customers.size)
     else => if model.stood_out { :one_customer(model.subject) } else { :unclear(model.subject) }
   }
 

@@ -419,6 +419,19 @@ test "small customers are judged together" with scenarios {
   })
 }
 
+test "the pool's problem comes before a named customer's with as much trouble" with scenarios {
+  with_tool(() => {
+    var log = header + campaign("acme", "x.example", 6, "421 no")
+    for customer in ["birch", "cobalt"] { log.add(campaign(customer, "x.example", 0)) }
+    for customer in ["dune", "elm"] { log.add(campaign(customer, "x.example", 3, "421 no")) }
+    expect run_command("", input: log).stdout.contains("""
+      unclear       x.example  slowdown  2 small customers  6 of 40 (15.0%)  -
+      one customer  x.example  slowdown  acme               6 of 20 (30.0%)  6 of 80 (7.5%)
+
+      """)
+  })
+}
+
 // The texts of the new templates that a run prints.
 fn new_templates(arguments: Str, log: Str) -> List<Text> {
   result = run_command(arguments, input: log)

@@ -2,10 +2,11 @@
 import unicode
 import ./catalog { Template }
 import ./causes { Cause }
-import ./digest { Blame, Digest, Group, IncidentSummary, Problem, Whose }
+import ./digest { Blame, Digest, Group, IncidentSummary, Problem }
 import ./ledger { Outcome }
-import ./scope { Finding, Tally }
+import ./scope { Tally }
 import ./totals { Counts }
+import ./whose { Whose }
 
 const troubled_outcomes: List<Outcome> = [:bounced, :expired, :waiting, :delayed]
 const max_templates_per_incident = 3
@@ -88,27 +89,26 @@ fn problem_table(problems: [Problem], top: Top) -> Text {
     ["scope", "provider", "cause", "who", "their pairs", "others' pairs"],
   ]
   for problem in problems.first_items(top) {
-    (scope_name, who) = scope_and_who(problem)
-    Finding { tally, others, .. } = problem.finding
-    others_text = others.map(it => tally_text(it)) else "-"
+    (scope, who) = scope_and_who(problem.whose)
+    others = problem.others.map(it => tally_text(it)) else "-"
     rows.push([
-      scope_name,
+      scope,
       problem.provider,
       problem.cause.label,
       who,
-      tally_text(tally),
-      others_text,
+      tally_text(problem.tally),
+      others,
     ])
   }
 
   unicode.format_table(rows, []) + more_line(problems.size, top)
 }
 
-fn scope_and_who(problem: Problem) -> (Text, Text) {
-  match problem.finding.scope {
+fn scope_and_who(whose: Whose) -> (Text, Text) {
+  match whose {
     :provider_wide(count) => ("provider-wide", "{count.with_commas()} customers")
-    :one_customer(_) => ("one customer", problem.customer else panic("the digest names it"))
-    :unclear(_) => ("unclear", problem.customer else panic("the digest names it"))
+    :one_customer(name) => ("one customer", name)
+    :unclear(name) => ("unclear", name)
     :small_customers(count) => ("unclear", "{count.with_commas()} small customers")
   }
 }
@@ -149,13 +149,10 @@ fn blame_lines(blamed: [Blame], digest: Digest) -> Text {
   if more.is_empty() { text } else { "{text}    {more}" }
 }
 
+// The pool's members change from window to window, so an incident doesn't say how many they are.
 fn whose_text(whose: Whose) -> Text {
-  match whose {
-    :provider_wide(customers) => "provider-wide ({customers.with_commas()} customers)"
-    :one_customer(name) => "one customer ({name})"
-    :unclear(name) => "unclear ({name})"
-    :small_customers => "unclear (small customers)"
-  }
+  (scope, who) = scope_and_who(whose)
+  "{scope} ({if whose is :small_customers(_) { "small customers" } else { who }})"
 }
 
 fn tally_text(tally: Tally) -> Text {
