@@ -1,9 +1,13 @@
 // Compares the digest with a slow model, which is written from README.md and shares no code with
 // it, except for `scope.findings`, which has a model of its own.
 import random
-import ./attempts { Status }
+import ./attempts { Attempt, Status }
+import ./incidents { Blame }
 import ./ledger { Outcome }
 import ./recipients { Recipient }
+import ./rules { Rules }
+import ./scope { Tally }
+import ./whose { Whose }
 
 table Reply | text: Str                  | cause: Cause {
   unknown   | "550 5.1.1 User unknown"   | :bad_address
@@ -49,7 +53,7 @@ fn digest_of(lines: [Line]) -> Digest {
     })
   }
 
-  intake.digest(threshold: 10, known: none)
+  Digest.of(intake, threshold: 10, known: none)
 }
 
 data Final { outcome: Outcome, cause: Cause?, provider: Text, customer: Text }
@@ -161,7 +165,7 @@ fn examples_of(rows: [Logged]) -> List<(Int, Text, Text)> {
     })
   }
 
-  digest = intake.digest(threshold: 10, known: none, with_ids: true)
+  digest = Digest.of(intake, threshold: 10, known: none, with_ids: true)
   ids = digest.shown_ids else panic("they were asked for")
   digest.templates
     .map(it => {
@@ -228,7 +232,7 @@ fn digest_of_campaigns(campaigns: [Campaign], threshold: Percent) -> Digest {
     }
   }
 
-  intake.digest(threshold, known: none)
+  Digest.of(intake, threshold, known: none)
 }
 
 fn describe(problem: Problem) -> Text {
@@ -330,7 +334,7 @@ fn digest_of_bursts(bursts: [Burst], threshold: Percent, window: Minutes) -> Dig
     }
   }
 
-  intake.digest(threshold, known: none, window: window)
+  Digest.of(intake, threshold, known: none, window: window)
 }
 
 table last_status(outcome: Outcome) -> Status {

@@ -4,7 +4,8 @@ import ./sample_mail { Batch, batch, pairs_of }
 fn incidents_in(minutes: [List<Batch>]) -> List<Text> {
   pairs = List.filled_by(minutes.size, minute => pairs_of(minutes[minute], minute)).join([])
   judged = windows.split(pairs, 1).map(window => judgments.judge(window, :blocked_sender, 10))
-  find(judged, 10).flat_map(((subject, incidents)) => incidents.map(it => describe(subject, it)))
+  by_subject(judged, 10)
+    .flat_map(((subject, incidents)) => incidents.map(it => describe(subject, it)))
 }
 
 fn describe(subject: Subject, incident: Incident) -> Text {

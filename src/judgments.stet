@@ -18,7 +18,6 @@ pub data WindowFinding {
 
 // What one window shows of one cause.
 pub data Judgment {
-  span: Span,
   tallies: Map<CustomerId, Tally>,
   got_through: Map<CustomerId, Int>,  // Leaves out the customers with no pair that did.
   findings: Map<Subject, WindowFinding>,
@@ -27,7 +26,7 @@ pub data Judgment {
 pub fn judge(window: Window, cause: Cause, threshold: Percent) -> Judgment {
   tallies = tally_by_customer(window.pairs, cause)
   findings = findings_in(window, cause, tallies, threshold)
-  Judgment { span: window.span, tallies, got_through: count_got_through(window.pairs), findings }
+  Judgment { tallies, got_through: count_got_through(window.pairs), findings }
 }
 
 fn count_got_through(pairs: [Pair]) -> Map<CustomerId, Int> {

@@ -156,6 +156,16 @@ pub fn Ledger.record(edit self, key: PairKey, event: Event) {
   }
 }
 
+// Returns how many pairs blame each shape.
+pub fn Ledger.blamed_shapes(self) -> Map<ShapeId, Int> {
+  var blamed = Map<ShapeId, Int>()
+  for _, pair in @pairs {
+    if pair.refusal?.shape is some(shape) { blamed.increment(shape) }
+  }
+
+  blamed
+}
+
 // Returns all the recipients of each of these messages.
 pub fn Ledger.recipients_of(self, message_ids: [Text]) -> Map<Text, List<Recipient>> {
   var by_message = Map.of(message_ids, id => (copy id, List<Recipient>()))

@@ -4,7 +4,8 @@ import io
 import system
 import ./attempts { BadHeader, LogReader, Row, met_bad_row }
 import ./catalog { Template }
-import ./digest { Intake }
+import ./digest { Digest }
+import ./intake { Intake }
 import ./known { Known }
 import ./report { Top }
 import ./rules { Rules }
@@ -150,7 +151,8 @@ fn run(options: Options) -> u8 {
   if options.logs.is_empty() { read_log(edit intake, none) }
   for log in options.logs { read_log(edit intake, log.file()) }
 
-  digest = intake.digest(options.threshold, known, window: options.incidents, with_ids: options.ids)
+  digest =
+    Digest.of(intake, options.threshold, known, window: options.incidents, with_ids: options.ids)
   print_digest(report.render(digest, options.top, lists_all_new: options.remember))
   if options.remember and options.known is some(file) { remember(file, digest.templates) }
 

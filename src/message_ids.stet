@@ -1,11 +1,20 @@
 // Makes a message's id safe to print.
 import printf
 import unicode
+import ./catalog { Template }
+import ./ledger { Ledger }
 import ./recipients { Recipient }
 import ./spellings { at_signs, names_of, recipient_mask, size_of_prefix, start_of_suffix }
 
 // An id that's built like a return path writes ann@x.example as ann=x.example.
 const at_signs_in_ids: List<Text> = at_signs + ["@", "="]
+
+// Returns how each example's id is printed. An id may name another of its message's recipients than
+// the one who got the example's reply.
+pub fn of_examples(templates: [Template], ledger: Ledger) -> Map<Text, Text> {
+  recipients = ledger.recipients_of(templates.map(it => copy it.earliest.message_id))
+  Map.of_pairs(recipients.map((id, own) => (copy id, printable_id(id, own))))
+}
 
 // A Message-ID looks like an address, and has to be searchable. So all that's masked is what spells
 // the address of one of the message's recipients.

@@ -2,10 +2,12 @@
 import unicode
 import ./catalog { Template }
 import ./causes { Cause }
-import ./digest { Blame, Digest, Group, IncidentSummary, Problem }
+import ./digest { Digest }
+import ./incidents { Blame, IncidentSummary }
 import ./ledger { Outcome }
+import ./problems { Problem }
 import ./scope { Tally }
-import ./totals { Counts }
+import ./totals { Counts, Group }
 import ./whose { Whose }
 
 const troubled_outcomes: List<Outcome> = [:bounced, :expired, :waiting, :delayed]

@@ -1,5 +1,6 @@
-// Counts pairs by their outcome and by the cause of their trouble.
+// Counts pairs by their outcome and by the cause of their trouble, and ranks the totals.
 import ./causes { Cause }
+import ./intake { Intake }
 import ./ledger { Outcome, Pair, PairKey }
 
 pub type Counts {
@@ -20,6 +21,35 @@ pub fn Counts.add(edit self, pair: Pair) {
   @pairs += 1
   @by_outcome[Int(pair.outcome())] += 1
   if pair.cause() is some(cause) { @by_cause[Int(cause)] += 1 }
+}
+
+// A provider or a customer.
+pub data Group { name: Text, counts: Counts }
+
+pub fn overall(intake: Intake) -> Counts {
+  count_by(intake.ledger.pairs, _ => true).get(true) else Counts.new()
+}
+
+// These three put the most trouble first.
+pub fn by_cause(intake: Intake) -> List<(Cause, Counts)> {
+  count_by(intake.ledger.pairs, pair => pair.cause())
+    .filter_map((cause, counts) => (try cause, counts))
+    .sorted_by(((cause, counts)) => (-counts.pairs, Int(cause)))
+}
+
+pub fn by_provider(intake: Intake) -> List<Group> {
+  groups = count_by(intake.ledger.pairs, pair => pair.route().provider)
+  ranked(groups.map((id, counts) => Group { name: intake.provider_name(id), counts }))
+}
+
+pub fn by_customer(intake: Intake) -> List<Group> {
+  groups = count_by(intake.ledger.pairs, pair => pair.route().customer)
+  ranked(groups.map((id, counts) => Group { name: intake.customer_name(id), counts }))
+}
+
+fn ranked(take groups: List<Group>) -> List<Group> {
+  groups.sort_by(group => (-group.counts.troubled(), -group.counts.pairs, group.name[..]))
+  groups
 }
 
 // Totals the pairs in each group that `group_of` gives.
