@@ -1,7 +1,5 @@
 import ./recipients { Recipient }
-import ./rules { Rules }
-
-const default_rules = Rules.default()
+import ./sample_mail { default_rules }
 
 // Each refusal is a recipient's name and a reply. They're a second apart, and each is its own pair.
 fn templates_of(refusals: [(Str, Str)], known: Known = Known.empty()) -> List<Template> {

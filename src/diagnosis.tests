@@ -2,9 +2,7 @@ import unicode
 import ./causes { Cause }
 import ./hints { sender_hints, sender_stems }
 import ./message_ids
-import ./sample_mail { recipient_of }
-
-const default_rules = Rules.default()
+import ./sample_mail { default_rules, recipient_of }
 
 fn diagnosis_of(
   reply: Str,
