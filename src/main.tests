@@ -4,24 +4,22 @@ import server/scenarios {
   CommandResult, check_all_or_nothing, check_concurrent, read_file, run_command, start_command,
   write_file,
 }
-
-const header = "time,message_id,recipient,customer,status,reply\n"
-const delivery = "2027-01-07T09:00:00Z,m1,ann@x.example,acme,delivered,250 ok\n"
+import ./end_to_end/helpers {
+  after_title, blocklisted, bounces, delivery, digest_of, header, known_header, no_user, not_today,
+  poor_reputation, quoted, refusals, refused, row, rows, run_log, section, sent, slowed,
+  without_section, write_log,
+}
 
 pub fn with_tool(scene: fn()) {
   scenarios.run(main, autostart: false, files: [("log.csv", header + delivery)], scene)
-}
-
-fn refused(message: Str) -> CommandResult {
-  CommandResult { exit_code: 2, stderr: "bounce-digest: {message}\n" }
 }
 
 test "logs come from files or standard input" with scenarios {
   with_tool(() => {
     from_file = run_command("log.csv")
     expect from_file.exit_code == 0 and from_file.stdout.contains("1 attempt")
-    expect run_command("", input: header + delivery) == from_file
-    expect run_command("log.csv -", input: header + delivery).stdout.contains("2 attempts")
+    expect run_log(delivery) == from_file
+    expect digest_of(delivery, "log.csv -").contains("2 attempts")
   })
 }
 
@@ -35,7 +33,7 @@ test "a log that can't be read gives no digest" with scenarios {
 
 test "bad rows are reported without their addresses, and the rest is digested" with scenarios {
   with_tool(() => {
-    write_file("bad.csv", header + delivery + "bob@x.example\n".repeat(12))
+    write_log("bad.csv", delivery + "bob@x.example\n".repeat(12))
     result = run_command("bad.csv")
     expect result.exit_code == 1 and result.stdout.contains("1 attempt")
     expect result.stdout.contains("INCOMPLETE: 12 bad rows left out")
@@ -50,7 +48,7 @@ test "bad rows are reported without their addresses, and the rest is digested" w
 test "bad rows of any kind add up across logs, and a good log after them hides none"
     with scenarios {
   with_tool(() => {
-    write_file("bad.csv", header + "short\n".repeat(4) + "stray\rreturn\n" + "\"cut off")
+    write_log("bad.csv", "short\n".repeat(4) + "stray\rreturn\n" + "\"cut off")
     result = run_command("bad.csv bad.csv log.csv")
     expect result.exit_code == 1 and result.stdout.contains("\nINCOMPLETE: 12 bad rows left out\n")
     expect result.stderr.lines().size == 11
@@ -59,8 +57,8 @@ test "bad rows of any kind add up across logs, and a good log after them hides n
 
 test "a pair's retries count once, even across logs" with scenarios {
   with_tool(() => {
-    deferral = "2027-01-07T08:00:00Z,m1,ANN@x.example,acme,deferred,421 busy\n"
-    write_file("earlier.csv", header + deferral.repeat(3))
+    deferral = row(1, "deferred,421 busy", "08:00:00Z", "ANN@x.example")
+    write_log("earlier.csv", deferral.repeat(3))
     output = run_command("log.csv earlier.csv").stdout
     expect output.contains("4 attempts for 1 message and recipient pair\n")
     expect output.contains("delayed        1  100.0%\n")
@@ -70,8 +68,8 @@ test "a pair's retries count once, even across logs" with scenarios {
 test "a comment or an address's type is no part of the recipient" with scenarios {
   with_tool(() => {
     cell = each("ann@x.example (Ann Lee)", "rfc822;ann@x.example")
-    deferral = "2027-01-07T08:00:00Z,m1,{cell},acme,deferred,421 ann is busy\n"
-    output = run_command("", input: header + deferral + delivery).stdout
+    deferral = row(1, "deferred,421 ann is busy", "08:00:00Z", cell)
+    output = digest_of(deferral + delivery)
     expect not output.contains("ann")
     expect output.contains("2 attempts for 1 message and recipient pair\n")
   })
@@ -79,57 +77,24 @@ test "a comment or an address's type is no part of the recipient" with scenarios
 
 test "pairs that differ only in bytes that aren't UTF-8 stay apart" with scenarios {
   with_tool(() => {
-    log = header
-      + "2027-01-07T09:00:00Z,m^,zq^vk@x^.example,caf^,bounced,550 5.1.1 zq^vk (zq^vk@x^.example) d^j^\n"
+    log = "2027-01-07T09:00:00Z,m^,zq^vk@x^.example,caf^,bounced,550 5.1.1 zq^vk (zq^vk@x^.example) d^j^\n"
       + "2027-01-07T10:00:00Z,m^,zq~vk@x^.example,caf^,delivered,250 ok\n"
       + "2027-01-07T10:00:00Z,m~,zq^vk@x^.example,caf^,delivered,250 ok\n"
     latin1 = log.bytes.replace("^", [0xe9]).replace("~", [0xe8])
-    output = run_command("", input: latin1).stdout
+    output = digest_of(latin1)
     expect output.contains("3 attempts for 3 message and recipient pairs\n")
     expect output.contains("550 5.1.1 <recipient> (<recipient>) d�j�\n    bad address")
     expect output.contains("\ncaf� ") and output.contains("\nx�.example ")
   })
 }
 
-// A log in which each reply bounces a message of its own to ann@x.example.
-fn bounces(replies: [Str]) -> Text {
-  var log = copy header
-  for at, reply in replies {
-    log.add("2027-01-07T09:00:00Z,m{at},ann@x.example,acme,bounced,\"{reply}\"\n")
-  }
-
-  log
-}
-
-// A log with a message for each recipient and reply, a minute apart.
-fn log_of(status: Str, refusals: [(Str, Str)]) -> Text {
-  var log = copy header
-  for at, (recipient, reply) in refusals {
-    log.add(
-      "2027-01-07T09:{at.zero_pad(2)}:00Z,m{at},{quoted(recipient)},acme,{status},{quoted(reply)}\n"
-    )
-  }
-
-  log
-}
-
-fn quoted(cell: Str) -> Text { "\"" + cell.replace("\"", "\"\"") + "\"" }
-
-// The end of a log's digest, from its first classified template on.
-fn printed_templates(log: Str, exit_code: u8 = 0) -> Text {
-  result = run_command("", input: log)
-  expect result.exit_code == exit_code
-  rest = result.stdout.cut_text("\nCLASSIFIED TEMPLATES\n").1 else panic("every digest has them")
-  rest.trim_suffix("\n")
-}
-
 test "an escaped line break doesn't hide a refusal of the sender" with scenarios {
   with_tool(() => {
-    log = log_of("bounced", [
+    log = refusals("bounced", [
       ("ann@x.example", `550 5.1.1 User unknown\nSPF failed`),
       ("bob@x.example", `550-Mail\n550 from refused: user unknown`),
     ])
-    expect printed_templates(log) == """
+    expect after_title(digest_of(log), "CLASSIFIED TEMPLATES") == """
       none
 
       UNCLASSIFIED TEMPLATES
@@ -145,13 +110,13 @@ test "an escaped line break doesn't hide a refusal of the sender" with scenarios
 
 test "an escaped line break is white space, unless it starts the name" with scenarios {
   with_tool(() => {
-    log = log_of("deferred", [
+    log = refusals("deferred", [
       ("ann@x.example", "452-4.2.2 The inbox is out of\n452 4.2.2 storage space"),
       ("bob@x.example", `452-4.2.2 The inbox is out of\n452 4.2.2 storage space`),
       ("cy@x.example", `452-4.2.2 The inbox is out of\r\n\t452 4.2.2 storage space`),
       ("nancy@x.example", `452 4.2.2 CORP\nancy is over quota`),
     ])
-    expect printed_templates(log) == """
+    expect after_title(digest_of(log), "CLASSIFIED TEMPLATES") == """
       452 4.2.2 The inbox is out of storage space
           full mailbox, by 4.2.2, "out of storage"
           3 pairs, 3 refusals, first at 2027-01-07T09:00:00.000Z
@@ -167,14 +132,14 @@ test "an escaped line break is white space, unless it starts the name" with scen
 
 test "a row with several recipients is a bad row" with scenarios {
   with_tool(() => {
-    log = log_of("bounced", [
+    log = refusals("bounced", [
       (`"Lee, Ann" <ann@x.example>`, "550 5.1.1 user ann not found"),
       ("ann@x.example <ann@x.example>", "550 5.1.1 user ann not found"),
       (`"ann@x.example, home" <ann@x.example>`, "550 5.1.1 user ann not found"),
       ("ann@x.example, bob@y.example", "550 5.1.1 user ann not found"),
       ("Ann <ann@x.example>; Bob <bob@y.example>", "550 5.1.1 user ann not found"),
     ])
-    result = run_command("", input: log)
+    result = run_log(log)
     expect result.stdout.contains(
       "3 message and recipient pairs\nINCOMPLETE: 2 bad rows left out\n"
     )
@@ -184,7 +149,8 @@ test "a row with several recipients is a bad row" with scenarios {
       bounce-digest: left out 2 bad rows
 
       """
-    expect printed_templates(log, exit_code: 1) == """
+    expect result.exit_code == 1
+    expect after_title(result.stdout, "CLASSIFIED TEMPLATES") == """
       550 5.1.1 user <recipient> not found
           bad address, by 5.1.1
           3 pairs, 3 refusals, first at 2027-01-07T09:00:00.000Z
@@ -197,12 +163,12 @@ test "a row with several recipients is a bad row" with scenarios {
 
 test "a code counts with a colon after it, or a quote before it" with scenarios {
   with_tool(() => {
-    log = log_of("deferred", [
+    log = refusals("deferred", [
       ("ann@x.example", "421: Service not available"),
       ("bob@x.example", "Remote server returned '421 Service not available'"),
       ("cy@x.example", `Queue "421" is closed`),
     ])
-    expect printed_templates(log) == """
+    expect after_title(digest_of(log), "CLASSIFIED TEMPLATES") == """
       421: Service not available
           slowdown, by 421
           1 pair, 1 refusal, first at 2027-01-07T09:00:00.000Z
@@ -221,12 +187,12 @@ test "a code counts with a colon after it, or a quote before it" with scenarios 
 
 test "a numeric name doesn't garble the codes or an IP address" with scenarios {
   with_tool(() => {
-    log = log_of("bounced", [
+    log = refusals("bounced", [
       ("1@x.example", "550 5.1.1 User 1 unknown at [192.0.2.1]"),
       ("550@x.example", "550 5.1.1 No such user"),
       ("ann@x.example", "550 5.1.1 User ann unknown at [192.0.2.1]"),
     ])
-    expect printed_templates(log) == """
+    expect after_title(digest_of(log), "CLASSIFIED TEMPLATES") == """
       550 5.1.1 User <recipient> unknown at [<ip>]
           bad address, by 5.1.1
           2 pairs, 2 refusals, first at 2027-01-07T09:00:00.000Z
@@ -243,12 +209,12 @@ test "a numeric name doesn't garble the codes or an IP address" with scenarios {
 
 test "a name is put back only if every reply of its shape had it" with scenarios {
   with_tool(() => {
-    log = log_of("bounced", [
+    log = refusals("bounced", [
       ("ann@x.example", "550 ann is refused"),
       ("mail@x.example", "550 mail is refused"),
       ("bob@x.example", "550 mail is refused"),
     ])
-    expect printed_templates(log) == """
+    expect after_title(digest_of(log), "CLASSIFIED TEMPLATES") == """
       none
 
       UNCLASSIFIED TEMPLATES
@@ -265,10 +231,10 @@ test "a name is put back only if every reply of its shape had it" with scenarios
 test "the team's rules replace the default ones" with scenarios {
   with_tool(() => {
     log = bounces(["550 ann@x.example is over quota", "550 error S3150"])
-    expect run_command("", input: log).stdout.contains(`full mailbox, by "over quota"`)
+    expect digest_of(log).contains(`full mailbox, by "over quota"`)
 
     write_file("team.rules", "blocked_sender: S3150\n")
-    output = run_command("--rules team.rules", input: log).stdout
+    output = digest_of(log, "--rules team.rules")
     expect output.contains(`blocked sender, by "S3150"`) and not output.contains("full mailbox, by")
 
     write_file("team.rules", "\nS3150\n")
@@ -288,7 +254,7 @@ test "a domain can't belong to two providers" with scenarios {
 test "a temporary refusal isn't a bad address by a status code alone, or a phrase alone"
     with scenarios {
   with_tool(() => {
-    log = log_of("deferred", [
+    log = refusals("deferred", [
       ("ann@x.example", "451 4.3.0 <ann@x.example> Unknown error, try later"),
       (
         "bob@x.example",
@@ -302,7 +268,7 @@ test "a temporary refusal isn't a bad address by a status code alone, or a phras
       ("eve@x.example", "550 No such user"),
       ("farid@x.example", "452 Mailbox full"),
     ])
-    expect printed_templates(log) == """
+    expect after_title(digest_of(log), "CLASSIFIED TEMPLATES") == """
       450 4.1.1 User unknown
           bad address, by 4.1.1, "user unknown"
           1 pair, 1 refusal, first at 2027-01-07T09:03:00.000Z
@@ -343,7 +309,7 @@ test "a temporary code counts against a team's phrase too, unless something else
       ("550 5.1.1 Lookup failed", "bad address, by 5.1.1"),
       ("450 Domain not found for HELO", "{by_phrase}; \"helo\" may be about the sender"),
     ] {
-      output = run_command("--rules team.rules", input: bounces([reply])).stdout
+      output = digest_of(bounces([reply]), "--rules team.rules")
       expect output.contains("\n{reply}\n    {evidence}\n")
     }
   })
@@ -351,7 +317,7 @@ test "a temporary code counts against a team's phrase too, unless something else
 
 test "a list that's cut short says so" with scenarios {
   with_tool(() => {
-    output = run_command("--top 1", input: bounces(["550 no", "", "", "550 never"])).stdout
+    output = digest_of(bounces(["550 no", "", "", "550 never"]), "--top 1")
     expect output.contains("UNCLASSIFIED TEMPLATES\n(no reply)\n")
     expect output.contains("... and 2 more\n") and not output.contains("550 n")
     expect run_command("--top 0 log.csv").exit_code == 2
@@ -361,11 +327,8 @@ test "a list that's cut short says so" with scenarios {
 
 test "a table that's cut short still adds up" with scenarios {
   with_tool(() => {
-    write_file("birch.csv", bounces(["550 5.1.1 no"]).replace("acme", "birch"))
-    write_file(
-      "cobalt.csv",
-      (header + delivery).replace("m1,ann@x.example,acme", "m2,bo@x.example,cobalt"),
-    )
+    write_log("birch.csv", row(0, "bounced,550 5.1.1 no", customer: "birch"))
+    write_log("cobalt.csv", row(2, sent, recipient: "bo@x.example", customer: "cobalt"))
     expect run_command("--top 1 log.csv birch.csv cobalt.csv").stdout.contains("""
       customer  pairs  trouble    rate  bad address  full mailbox  slowdown  blocked sender  unclassified
       birch         1        1  100.0%            1             0         0               0             0
@@ -374,44 +337,38 @@ test "a table that's cut short still adds up" with scenarios {
   })
 }
 
-// Rows for 20 messages, of which the first `bounced` get this reply and the rest are delivered.
-fn campaign(customer: Str, domain: Str, bounced: Int, reply: Str = "") -> Text {
-  var rows = ""
-  for at in 0..20 {
-    ending = if at < bounced { "bounced,{reply}" } else { "delivered,250 ok" }
-    rows.add("2027-01-07T09:00:00Z,{customer}{at},ann@{domain},{customer},{ending}\n")
-  }
-
-  rows
-}
-
 test "one customer's trouble is told from a provider-wide problem" with scenarios {
   with_tool(() => {
-    log = header
-      + campaign("acme", "gmail.com", 0)
-      + campaign("birch", "gmail.com", 9, "550 5.1.1 no")
-      + campaign("acme", "hotmail.com", 5, "550 5.7.1 no")
-      + campaign("birch", "outlook.com", 15, "550 5.7.1 no")
-      + campaign("acme", "x.example", 6, "552 5.2.2 no")
-    expect run_command("", input: log).stdout.contains("""
+    log = rows(1, 20, "09:00:00Z", "gmail.com", "acme", sent)
+      + rows(21, 29, "09:00:00Z", "gmail.com", "birch", "bounced,550 5.1.1 no")
+      + rows(30, 40, "09:00:00Z", "gmail.com", "birch", sent)
+      + rows(41, 45, "09:00:00Z", "hotmail.com", "acme", "bounced,550 5.7.1 no")
+      + rows(46, 60, "09:00:00Z", "hotmail.com", "acme", sent)
+      + rows(61, 75, "09:00:00Z", "outlook.com", "birch", "bounced,550 5.7.1 no")
+      + rows(76, 80, "09:00:00Z", "outlook.com", "birch", sent)
+      + rows(81, 86, "09:00:00Z", "x.example", "acme", "bounced,552 5.2.2 no")
+      + rows(87, 100, "09:00:00Z", "x.example", "acme", sent)
+    expect digest_of(log).contains("""
       WHOSE PROBLEM
       scope          provider   cause           who          their pairs       others' pairs
       provider-wide  microsoft  blocked sender  2 customers  20 of 40 (50.0%)  -
       one customer   google     bad address     birch        9 of 20 (45.0%)   0 of 20 (0.0%)
       unclear        x.example  full mailbox    acme         6 of 20 (30.0%)   none
       """)
-    expect run_command("--threshold 80", input: log).stdout.contains("WHOSE PROBLEM\nnone\n")
+    expect digest_of(log, "--threshold 80").contains("WHOSE PROBLEM\nnone\n")
   })
 }
 
 test "small customers are judged together" with scenarios {
   with_tool(() => {
-    var log = header + campaign("acme", "x.example", 0)
-    for customer in ["birch", "cobalt", "dune"] {
-      log.add(campaign(customer, "x.example", 2, "421 no"))
-    }
-
-    expect run_command("", input: log).stdout.contains("""
+    log = rows(1, 20, "09:00:00Z", "x.example", "acme", sent)
+      + rows(21, 22, "09:00:00Z", "x.example", "birch", "bounced,421 no")
+      + rows(23, 40, "09:00:00Z", "x.example", "birch", sent)
+      + rows(41, 42, "09:00:00Z", "x.example", "cobalt", "bounced,421 no")
+      + rows(43, 60, "09:00:00Z", "x.example", "cobalt", sent)
+      + rows(61, 62, "09:00:00Z", "x.example", "dune", "bounced,421 no")
+      + rows(63, 80, "09:00:00Z", "x.example", "dune", sent)
+    expect digest_of(log).contains("""
       scope    provider   cause     who                their pairs      others' pairs
       unclear  x.example  slowdown  3 small customers  6 of 60 (10.0%)  -
 
@@ -421,10 +378,15 @@ test "small customers are judged together" with scenarios {
 
 test "the pool's problem comes before a named customer's with as much trouble" with scenarios {
   with_tool(() => {
-    var log = header + campaign("acme", "x.example", 6, "421 no")
-    for customer in ["birch", "cobalt"] { log.add(campaign(customer, "x.example", 0)) }
-    for customer in ["dune", "elm"] { log.add(campaign(customer, "x.example", 3, "421 no")) }
-    expect run_command("", input: log).stdout.contains("""
+    log = rows(1, 6, "09:00:00Z", "x.example", "acme", "bounced,421 no")
+      + rows(7, 20, "09:00:00Z", "x.example", "acme", sent)
+      + rows(21, 40, "09:00:00Z", "x.example", "birch", sent)
+      + rows(41, 60, "09:00:00Z", "x.example", "cobalt", sent)
+      + rows(61, 63, "09:00:00Z", "x.example", "dune", "bounced,421 no")
+      + rows(64, 80, "09:00:00Z", "x.example", "dune", sent)
+      + rows(81, 83, "09:00:00Z", "x.example", "elm", "bounced,421 no")
+      + rows(84, 100, "09:00:00Z", "x.example", "elm", sent)
+    expect digest_of(log).contains("""
       unclear       x.example  slowdown  2 small customers  6 of 40 (15.0%)  -
       one customer  x.example  slowdown  acme               6 of 20 (30.0%)  6 of 80 (7.5%)
 
@@ -433,11 +395,9 @@ test "the pool's problem comes before a named customer's with as much trouble" w
 }
 
 // The texts of the new templates that a run prints.
-fn new_templates(arguments: Str, log: Str) -> List<Text> {
-  result = run_command(arguments, input: log)
-  expect result.exit_code == 0
-  rest = result.stdout.cut_text("NEW TEMPLATES\n").1 else panic("every digest has that section")
-  rest.cut_text("\n\n").0.lines().filter(line => not line.starts_with(" ")).map(line => copy line)
+fn new_templates(options: Str, log: Str) -> List<Text> {
+  entries = section(digest_of(log, options), "NEW TEMPLATES")
+  entries.lines().filter(line => not line.starts_with(" ")).map(line => copy line)
 }
 
 test "a template is new until it's remembered" with scenarios {
@@ -476,17 +436,12 @@ fn bounces_with(codes: [Code]) -> Text {
   bounces(replies.map(reply => reply[..]))
 }
 
-// A digest without its new templates.
-fn other_sections(digest: Str) -> (Str, Str?) {
-  (digest.cut_text("\nNEW TEMPLATES\n").0, digest.cut_text("\nCLASSIFIED TEMPLATES\n").1)
-}
-
 test "a run lists as new just what it adds to the file, whatever --top is" (
   earlier: Codes,
   later: Codes,
 ) with scenarios {
   with_tool(() => {
-    _ = run_command("--known seen --remember", input: bounces_with(earlier))
+    _ = run_log(bounces_with(earlier), "--known seen --remember")
     before = read_file("seen") else panic("it was saved")
     log = bounces_with(later + List.filled_by(12, at => Code(550 + at)))
     all = new_templates("--known seen --top 99", log)
@@ -496,9 +451,10 @@ test "a run lists as new just what it adds to the file, whatever --top is" (
       expect read_file("seen") == before + if all == ["none"] { "" } else { all.join("\n") + "\n" }
 
       write_file("seen", before)
-      looked = run_command("--known seen {top}", input: log).stdout
-      remembered = run_command("--known seen --remember {top}", input: log).stdout
-      expect other_sections(remembered) == other_sections(looked)
+      looked = digest_of(log, "--known seen {top}")
+      remembered = digest_of(log, "--known seen --remember {top}")
+      expect without_section(remembered, "NEW TEMPLATES")
+        == without_section(looked, "NEW TEMPLATES")
     }
   })
 }
@@ -530,7 +486,7 @@ test "a wrong --known is refused, and left alone" with scenarios {
     expect read_file("log.csv") == header + delivery
 
     write_file("notes.txt", "Call the postmaster\n")
-    expect run_command("--known notes.txt --remember", input: bounces(["550 5.1.1 User unknown"]))
+    expect run_log(bounces(["550 5.1.1 User unknown"]), "--known notes.txt --remember")
       == refused("notes.txt: this isn't a file of known templates")
     expect read_file("notes.txt") == "Call the postmaster\n"
 
@@ -560,9 +516,9 @@ test "runs at the same time keep each other's templates" with scenarios {
 
 test "two runs at once act as if one ran after the other" with scenarios {
   with_tool(() => {
-    write_file("one.csv", bounces(["550 one"]))
-    write_file("two.csv", bounces(["550 two"]))
-    write_file("both.csv", bounces(["550 one", "550 two"]))
+    write_log("one.csv", bounces(["550 one"]))
+    write_log("two.csv", bounces(["550 two"]))
+    write_log("both.csv", bounces(["550 one", "550 two"]))
     write_file("seen", "")
     check_concurrent(
       "--known seen --remember one.csv",
@@ -575,7 +531,7 @@ test "two runs at once act as if one ran after the other" with scenarios {
 test "whatever fails, the known templates are the old ones or the new ones" with scenarios {
   with_tool(() => {
     _ = new_templates("--known seen --remember", bounces(["550 one"]))
-    write_file("two.csv", bounces(["550 one", "550 two"]))
+    write_log("two.csv", bounces(["550 one", "550 two"]))
     check_all_or_nothing("--known seen --remember two.csv", reads: ["--known seen two.csv"])
   })
 }
@@ -603,29 +559,27 @@ table Ending | text: Str {
 }
 
 type Person = Int where 0 <= it <= 3
-type Refusals = List<(Person, Mention, Ending)> where it.size <= 12
+type Mentions = List<(Person, Mention, Ending)> where it.size <= 12
 
 // What a run prints and saves, if the people in its log have these names.
-fn run_with_names(refusals: Refusals, names: [Str], known: Str) -> (CommandResult, Text?) {
-  var log = copy header
-  for at, (person, mention, ending) in refusals {
+fn run_with_names(mentions: Mentions, names: [Str], known: Str) -> (CommandResult, Text?) {
+  var log = ""
+  for at, (person, mention, ending) in mentions {
     name = names[person]
     who = mention.text.replace("NAME", name.upper_ascii()).replace("OTHER", names[3 - person])
-    log.add(
-      "2027-01-07T09:00:00Z,m{at},{name}@x.example,acme,bounced,\"550 {who} {ending.text}\"\n"
-    )
+    log.add(row(at, "bounced,\"550 {who} {ending.text}\"", recipient: "{name}@x.example"))
   }
 
-  (run_command("--known {known} --remember --top 99", input: log), read_file(known))
+  (run_log(log, "--known {known} --remember --top 99"), read_file(known))
 }
 
-test "nothing that's printed or saved depends on anyone's name" (refusals: Refusals)
+test "nothing that's printed or saved depends on anyone's name" (mentions: Mentions)
     with scenarios {
   with_tool(() => {
-    one = run_with_names(refusals, ["ann", "bob", "cy.young", "di+news"], "one")
-    other = run_with_names(refusals, ["zq_vk", "wolfgang", "x9", "li-na"], "other")
+    one = run_with_names(mentions, ["ann", "bob", "cy.young", "di+news"], "one")
+    other = run_with_names(mentions, ["zq_vk", "wolfgang", "x9", "li-na"], "other")
     expect one == other
-    expect one.0.exit_code == u8(refusals.any(it => it.2 == :torn)) and one.1 is not none
+    expect one.0.exit_code == u8(mentions.any(it => it.2 == :torn)) and one.1 is not none
   })
 }
 
@@ -643,7 +597,11 @@ test "a damaged log is digested or refused, and no recipient is printed" (
   position: u16,
   new_byte: u8?,
 ) with scenarios {
-  var log = copy bounces(["550-5.1.1 <ann@x.example>\n550 gone", "421 ann@x.example waits"]).bytes
+  var log = concat([
+    header,
+    row(0, "bounced,\"550-5.1.1 <ann@x.example>\n550 gone\""),
+    row(1, `bounced,"421 ann@x.example waits"`),
+  ])
   index = Int(position) % log.size
   if new_byte is some(byte) { log[index] = byte } else { log.truncate(index) }
   with_tool(() => {
@@ -655,33 +613,14 @@ test "a damaged log is digested or refused, and no recipient is printed" (
   })
 }
 
-// The ends of rows, each with a status and a reply.
-const sent = "sent,"
-const blocklisted = "bounced,550 5.7.1 Client 192.0.2.7 is blocklisted"
-const poor_reputation = "bounced,554 5.7.1 Poor reputation"
-const no_user = "bounced,550 5.1.1 User unknown"
-const slowed = "deferred,421 4.7.0 Too many connections"
-const not_today = "bounced,554 Not today"
-
-// A row for each message from `first` to `last`, at a time on 2027-01-07.
-fn rows(first: Int, last: Int, clock: Str, domain: Str, customer: Str, ending: Str) -> Text {
-  var text = ""
-  for number in first..=last {
-    text.add("2027-01-07T{clock},m{number},ann@{domain},{customer},{ending}\n")
-  }
-
-  text
-}
-
 // Returns the section's lines, and checks that the option changes nothing else.
 fn printed_incidents(minutes: Int, log: Str, options: Str = "", exit_code: u8 = 0) -> Text {
-  result = run_command("--incidents {minutes} {options}", input: header + log)
+  result = run_log(log, "--incidents {minutes} {options}")
   expect result.exit_code == exit_code
-  (before, some(rest)) = result.stdout.cut_text("\nINCIDENTS\n") else panic("there's no section")
-  (lines, some(after)) = rest.cut_text("\n\n") else panic("another section follows")
-  expect after.starts_with("TROUBLE BY PROVIDER\n")
-  expect run_command(options, input: header + log)
-    == CommandResult { ..result, stdout: "{before}\n{after}" }
+  lines = section(result.stdout, "INCIDENTS")
+  expect result.stdout.contains("\nINCIDENTS\n{lines}\n\nTROUBLE BY PROVIDER\n")
+  expect run_log(log, options)
+    == CommandResult { ..result, stdout: without_section(result.stdout, "INCIDENTS") }
   lines
 }
 
@@ -696,10 +635,7 @@ test "a provider's block of two hours is one incident, which later mail ends" wi
       + rows(27, 33, "11:00:00Z", "outlook.com", "acme", sent)
       + rows(34, 38, "11:30:00Z", "outlook.com", "birch", sent)
       + rows(39, 46, "15:00:00Z", "outlook.com", "cobalt", sent)
-    write_file(
-      "seen",
-      "# bounce-digest known templates, version 1\n550 5.7.1 Client <ip> is blocklisted\n",
-    )
+    write_file("seen", known_header + "550 5.7.1 Client <ip> is blocklisted\n")
     expect printed_incidents(60, log, "--known seen") == """
       microsoft, blocked sender, provider-wide (3 customers), over
           2027-01-07T09:00:00.000Z to 2027-01-07T11:00:00.000Z
@@ -722,8 +658,8 @@ test "a pair's trouble is in the window of its first attempt, in any log" with s
       + rows(6, 8, "09:29:00Z", "yahoo.com", "birch", slowed)
       + rows(9, 10, "09:10:00Z", "yahoo.com", "birch", slowed)
       + rows(11, 11, "09:15:00Z", "yahoo.com", "birch", slowed)
-    write_file("late.csv", header + late)
-    write_file("early.csv", header + early)
+    write_log("late.csv", late)
+    write_log("early.csv", early)
     expect printed_incidents(30, "", each("late.csv early.csv", "early.csv late.csv")) == """
       yahoo, slowdown, provider-wide (2 customers), open
           2027-01-07T09:00:00.000Z to 2027-01-07T09:30:00.000Z
@@ -884,8 +820,8 @@ test "an incident's templates are masked, and learned from the whole log" with s
     expect printed_incidents(60, log).lines()[3..]
       == ["    4 pairs: 550 list <*> is held", "    1 pair: 550 <recipient> has left"]
 
-    _ = run_command("--known plain --remember", input: header + log)
-    _ = run_command("--known other --remember --incidents 60", input: header + log)
+    _ = run_log(log, "--known plain --remember")
+    _ = run_log(log, "--known other --remember --incidents 60")
     expect read_file("plain") is not none and read_file("other") == read_file("plain")
   })
 }
@@ -918,14 +854,13 @@ test "control characters in an incident's names aren't printed" with scenarios {
 
 // Returns the digest from NEW TEMPLATES on, and checks that --ids only adds lines there.
 fn printed_with_ids(log: [u8], options: Str = "", exit_code: u8 = 0) -> Text {
-  input = concat([header, log])
-  result = run_command("--ids {options}", input: input)
+  result = run_log(log, "--ids {options}")
   expect result.exit_code == exit_code
-  (before, some(lists)) = result.stdout.cut_text("NEW TEMPLATES\n") else panic("there's no section")
+  lists = after_title(result.stdout, "NEW TEMPLATES")
   plain = lists.lines().filter(line => not line.starts_with("    message: ")).join("\n")
-  expect run_command(options, input: input)
-    == CommandResult { ..result, stdout: "{before}NEW TEMPLATES\n{plain}\n" }
-  lists.trim_suffix("\n")
+  expect run_log(log, options)
+    == CommandResult { ..result, stdout: result.stdout.replace_first(lists, plain) }
+  lists
 }
 
 fn printed_ids(log: [u8], options: Str = "", exit_code: u8 = 0) -> List<Text> {
@@ -970,7 +905,7 @@ test "--ids ends each template with its example's message, even if the example i
 
 test "new templates show their ids too, and no id is remembered" with scenarios {
   with_tool(() => {
-    known = "# bounce-digest known templates, version 1\n550 5.7.1 Client <ip> is blocklisted\n"
+    known = known_header + "550 5.7.1 Client <ip> is blocklisted\n"
     write_file("seen", known)
     expect printed_with_ids(log_with_ids, "--known seen --top 1").starts_with("""
       550 5.1.1 User unknown
@@ -979,7 +914,7 @@ test "new templates show their ids too, and no id is remembered" with scenarios 
           message: 7c9e6679-7425-40de-944b-e07fc1f90ae7
       ... and 1 more
       """)
-    result = run_command("--ids --known seen --remember --top 1", input: header + log_with_ids)
+    result = run_log(log_with_ids, "--ids --known seen --remember --top 1")
     expect result.stdout.contains("    message: 9D11F0B62\n\nCLASSIFIED TEMPLATES\n")
     expect read_file("seen") == known + "550 5.1.1 User unknown\n554 Not today\n"
   })
@@ -988,17 +923,17 @@ test "new templates show their ids too, and no id is remembered" with scenarios 
 test "of the rows that give an example at one moment, the first id is shown, from any log"
     with scenarios {
   with_tool(() => {
-    write_file(
+    write_log(
       "one.csv",
-      header + """
+      """
         2027-01-07T09:00:00Z,q1,ann@x.example,acme,bounced,550 5.1.1 <ann@x.example>: User unknown
         2027-01-07T09:00:00Z,Q9,bob@x.example,acme,bounced,550 5.1.1 <bob@x.example>: User unknown
         2027-01-07T09:30:00Z,K1,eve@x.example,acme,bounced,550 5.7.1 Client 192.0.2.8 is blocklisted
         """,
     )
-    write_file(
+    write_log(
       "two.csv",
-      header + """
+      """
         2027-01-07T10:00:00+01:00,Q10,carla@x.example,acme,bounced,550 5.1.1 <carla@x.example>: User unknown
         2027-01-07T09:00:01Z,A1,dmitri@x.example,acme,bounced,550 5.1.1 <dmitri@x.example>: User unknown
         2027-01-07T09:30:00Z,K5,maria@x.example,acme,bounced,550 5.7.1 Client 192.0.2.7 is blocklisted
@@ -1069,7 +1004,7 @@ test "a recipient's name may hold parentheses" with scenarios {
       2027-01-07T09:01:00Z,m2,bob@gmail.com (Bob (the (new) boss) Ray),acme,deferred,451 Greylisted
       2027-01-07T09:11:00Z,m2,bob@gmail.com,acme,delivered,250 ok
       """
-    output = run_command("", input: header + log).stdout
+    output = digest_of(log)
     expect output.contains("3 attempts for 2 message and recipient pairs\n")
     expect output.contains("\ngoogle        2        2  100.0% ")
     expect output.contains("\n550 5.1.1 <recipient>: user unknown\n    bad address")
@@ -1087,7 +1022,7 @@ test "a quoted address may follow a recipient's name" with scenarios {
       2027-01-07T09:10:00Z,{id},{quoted(address)},acme,deferred,451 Greylisted
       2027-01-07T09:20:00Z,{id},{named},acme,bounced,{reply}
       """
-    output = run_command("", input: header + log).stdout
+    output = digest_of(log)
     expect output.contains("3 attempts for 1 message and recipient pair\n")
     expect output.contains("\n550 5.1.1 <recipient>: user <recipient> unknown\n    bad address")
     expect printed_ids(log) == ["<c42.<recipient>>", "<c42.<recipient>>"]
@@ -1102,8 +1037,8 @@ test "a recipient with a Turkish İ is masked and recognized like any other" wit
       2027-01-07T09:02:00Z,<c44.ALİ.KAYA@x.example>,ALİ.KAYA@x.example,acme,bounced,552 5.2.2 ALİ.KAYA is over quota
       """
     expect printed_ids(log) == ["<c43.<recipient>>", "<c42.<recipient>>", "<c44.<recipient>>"]
-    expect run_command("--ids --known seen --remember", input: header + log)
-      == run_command("--ids --known other --remember", input: header + log.replace("İ", "É"))
+    expect run_log(log, "--ids --known seen --remember")
+      == run_log(log.replace("İ", "É"), "--ids --known other --remember")
     expect read_file("seen") == """
       # bounce-digest known templates, version 1
       550 5.1.1 <recipient>: user unknown
