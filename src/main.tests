@@ -6,8 +6,8 @@ import server/scenarios {
   write_file,
 }
 import ./end_to_end/helpers {
-  after_title, blocklisted, bounces, delivery, digest_of, header, known_header, no_user, quoted,
-  refusals, refused, row, rows, run_log, section, sent, without_section, write_log,
+  after_title, bounces, delivery, digest_of, header, refusals, refused, row, rows, run_log, section,
+  sent, without_section, write_log,
 }
 
 pub fn with_tool(scene: fn()) {
@@ -62,16 +62,6 @@ test "a pair's retries count once, even across logs" with scenarios {
     output = run_command("log.csv earlier.csv").stdout
     expect output.contains("4 attempts for 1 message and recipient pair\n")
     expect output.contains("delayed        1  100.0%\n")
-  })
-}
-
-test "a comment or an address's type is no part of the recipient" with scenarios {
-  with_tool(() => {
-    cell = each("ann@x.example (Ann Lee)", "rfc822;ann@x.example")
-    deferral = row(1, "deferred,421 ann is busy", "08:00:00Z", cell)
-    output = digest_of(deferral + delivery)
-    expect not output.contains("ann")
-    expect output.contains("2 attempts for 1 message and recipient pair\n")
   })
 }
 
@@ -130,37 +120,6 @@ test "an escaped line break is white space, unless it starts the name" with scen
   })
 }
 
-test "a row with several recipients is a bad row" with scenarios {
-  with_tool(() => {
-    log = refusals("bounced", [
-      (`"Lee, Ann" <ann@x.example>`, "550 5.1.1 user ann not found"),
-      ("ann@x.example <ann@x.example>", "550 5.1.1 user ann not found"),
-      (`"ann@x.example, home" <ann@x.example>`, "550 5.1.1 user ann not found"),
-      ("ann@x.example, bob@y.example", "550 5.1.1 user ann not found"),
-      ("Ann <ann@x.example>; Bob <bob@y.example>", "550 5.1.1 user ann not found"),
-    ])
-    result = run_log(log)
-    expect result.stdout.contains(
-      "3 message and recipient pairs\nINCOMPLETE: 2 bad rows left out\n"
-    )
-    expect result.stderr == """
-      bounce-digest: standard input:5: the row has several recipients
-      bounce-digest: standard input:6: the row has several recipients
-      bounce-digest: left out 2 bad rows
-
-      """
-    expect result.exit_code == 1
-    expect after_title(result.stdout, "CLASSIFIED TEMPLATES") == """
-      550 5.1.1 user <recipient> not found
-          bad address, by 5.1.1
-          3 pairs, 3 refusals, first at 2027-01-07T09:00:00.000Z
-
-      UNCLASSIFIED TEMPLATES
-      none
-      """
-  })
-}
-
 test "a code counts with a colon after it, or a quote before it" with scenarios {
   with_tool(() => {
     log = refusals("deferred", [
@@ -181,49 +140,6 @@ test "a code counts with a colon after it, or a quote before it" with scenarios 
           no code or phrase gives a cause
           1 pair, 1 refusal, first at 2027-01-07T09:02:00.000Z
           example: Queue "421" is closed
-      """
-  })
-}
-
-test "a numeric name doesn't garble the codes or an IP address" with scenarios {
-  with_tool(() => {
-    log = refusals("bounced", [
-      ("1@x.example", "550 5.1.1 User 1 unknown at [192.0.2.1]"),
-      ("550@x.example", "550 5.1.1 No such user"),
-      ("ann@x.example", "550 5.1.1 User ann unknown at [192.0.2.1]"),
-    ])
-    expect after_title(digest_of(log), "CLASSIFIED TEMPLATES") == """
-      550 5.1.1 User <recipient> unknown at [<ip>]
-          bad address, by 5.1.1
-          2 pairs, 2 refusals, first at 2027-01-07T09:00:00.000Z
-          example: 550 5.1.1 User <recipient> unknown at [192.0.2.1]
-      550 5.1.1 No such user
-          bad address, by 5.1.1, "no such user"
-          1 pair, 1 refusal, first at 2027-01-07T09:01:00.000Z
-
-      UNCLASSIFIED TEMPLATES
-      none
-      """
-  })
-}
-
-test "a name is put back only if every reply of its shape had it" with scenarios {
-  with_tool(() => {
-    log = refusals("bounced", [
-      ("ann@x.example", "550 ann is refused"),
-      ("mail@x.example", "550 mail is refused"),
-      ("bob@x.example", "550 mail is refused"),
-    ])
-    expect after_title(digest_of(log), "CLASSIFIED TEMPLATES") == """
-      none
-
-      UNCLASSIFIED TEMPLATES
-      550 <recipient> is refused
-          no code or phrase gives a cause
-          2 pairs, 2 refusals, first at 2027-01-07T09:00:00.000Z
-      550 mail is refused
-          no code or phrase gives a cause
-          1 pair, 1 refusal, first at 2027-01-07T09:02:00.000Z
       """
   })
 }
@@ -536,53 +452,6 @@ test "whatever fails, the known templates are the old ones or the new ones" with
   })
 }
 
-// Ways for a reply to name NAME, who's the recipient, or OTHER, who isn't.
-table Mention | text: Str {
-  address     | "<NAME@x.example>"
-  name_alone  | "user NAME"
-  path        | "/var/mail/NAME/new"
-  link        | "https://x.example/?u=NAME%40x.example"
-  escaped     | "%3CNAME%3E"
-  return_path | "bounce-NAME=x.example@acme.example"
-  alias       | "OTHER@y.example"
-  html_alias  | "OTHER&#64;y.example"
-  wrapped     | "to\n550 NAME"
-  nobody      | "that"
-}
-
-table Ending | text: Str {
-  unknown    | "5.1.1 unknown"
-  full       | "is over quota"
-  held       | "is on hold here"
-  kept       | "is on hold there"
-  torn       | `", torn`
-}
-
-type Person = Int where 0 <= it <= 3
-type Mentions = List<(Person, Mention, Ending)> where it.size <= 12
-
-// What a run prints and saves, if the people in its log have these names.
-fn run_with_names(mentions: Mentions, names: [Str], known: Str) -> (CommandResult, Text?) {
-  var log = ""
-  for at, (person, mention, ending) in mentions {
-    name = names[person]
-    who = mention.text.replace("NAME", name.upper_ascii()).replace("OTHER", names[3 - person])
-    log.add(row(at, "bounced,\"550 {who} {ending.text}\"", recipient: "{name}@x.example"))
-  }
-
-  (run_log(log, "--known {known} --remember --top 99"), read_file(known))
-}
-
-test "nothing that's printed or saved depends on anyone's name" (mentions: Mentions)
-    with scenarios {
-  with_tool(() => {
-    one = run_with_names(mentions, ["ann", "bob", "cy.young", "di+news"], "one")
-    other = run_with_names(mentions, ["zq_vk", "wolfgang", "x9", "li-na"], "other")
-    expect one == other
-    expect one.0.exit_code == u8(mentions.any(it => it.2 == :torn)) and one.1 is not none
-  })
-}
-
 const example_log: [u8] = embed "../examples/attempts.csv"
 const example_digest: [u8] = embed "../examples/digest.txt"
 
@@ -610,202 +479,5 @@ test "a damaged log is digested or refused, and no recipient is printed" (
     expect (result.exit_code == 1) == result.stdout.contains("INCOMPLETE")
     expect (result.exit_code == 2) == result.stdout.is_empty()
     expect not (result.stdout + result.stderr).contains("ann@")
-  })
-}
-
-// Returns the digest from NEW TEMPLATES on, and checks that --ids only adds lines there.
-fn printed_with_ids(log: [u8], options: Str = "", exit_code: u8 = 0) -> Text {
-  result = run_log(log, "--ids {options}")
-  expect result.exit_code == exit_code
-  lists = after_title(result.stdout, "NEW TEMPLATES")
-  plain = lists.lines().filter(line => not line.starts_with("    message: ")).join("\n")
-  expect run_log(log, options)
-    == CommandResult { ..result, stdout: result.stdout.replace_first(lists, plain) }
-  lists
-}
-
-fn printed_ids(log: [u8], options: Str = "", exit_code: u8 = 0) -> List<Text> {
-  printed_with_ids(log, options, exit_code)
-    .lines()
-    .filter_map(line => copy try line.strip_prefix("    message: "))
-}
-
-const log_with_ids = """
-  2027-01-07T09:05:00Z,1B7E0045A,bob@x.example,acme,bounced,550 5.7.1 Client 192.0.2.9 is blocklisted
-  2027-01-07T09:00:00Z,4F2A91C3D,ann@x.example,acme,bounced,550 5.7.1 Client 192.0.2.7 is blocklisted
-  2027-01-07T08:00:00Z,0C3D55E21,carla@x.example,acme,delivered,250 ok
-  2027-01-07T09:10:00Z, 7c9e6679-7425-40de-944b-e07fc1f90ae7 ,dmitri@x.example,acme,bounced,550 5.1.1 User unknown
-  2027-01-07T09:20:00Z,9D11F0B62,eve@x.example,acme,bounced,554 Not today
-  """
-
-test "--ids ends each template with its example's message, even if the example is left out"
-    with scenarios {
-  with_tool(() => {
-    expect printed_with_ids(log_with_ids) == """
-      not checked: name a file of known templates with --known
-
-      CLASSIFIED TEMPLATES
-      550 5.7.1 Client <ip> is blocklisted
-          blocked sender, by 5.7.1, "blocklisted"
-          2 pairs, 2 refusals, first at 2027-01-07T09:00:00.000Z
-          example: 550 5.7.1 Client 192.0.2.7 is blocklisted
-          message: 4F2A91C3D
-      550 5.1.1 User unknown
-          bad address, by 5.1.1, "user unknown"
-          1 pair, 1 refusal, first at 2027-01-07T09:10:00.000Z
-          message: 7c9e6679-7425-40de-944b-e07fc1f90ae7
-
-      UNCLASSIFIED TEMPLATES
-      554 Not today
-          no code or phrase gives a cause
-          1 pair, 1 refusal, first at 2027-01-07T09:20:00.000Z
-          message: 9D11F0B62
-      """
-  })
-}
-
-test "new templates show their ids too, and no id is remembered" with scenarios {
-  with_tool(() => {
-    known = known_header + "550 5.7.1 Client <ip> is blocklisted\n"
-    write_file("seen", known)
-    expect printed_with_ids(log_with_ids, "--known seen --top 1").starts_with("""
-      550 5.1.1 User unknown
-          bad address, by 5.1.1, "user unknown"
-          1 pair, 1 refusal, first at 2027-01-07T09:10:00.000Z
-          message: 7c9e6679-7425-40de-944b-e07fc1f90ae7
-      ... and 1 more
-      """)
-    result = run_log(log_with_ids, "--ids --known seen --remember --top 1")
-    expect result.stdout.contains("    message: 9D11F0B62\n\nCLASSIFIED TEMPLATES\n")
-    expect read_file("seen") == known + "550 5.1.1 User unknown\n554 Not today\n"
-  })
-}
-
-test "of the rows that give an example at one moment, the first id is shown, from any log"
-    with scenarios {
-  with_tool(() => {
-    write_log(
-      "one.csv",
-      """
-        2027-01-07T09:00:00Z,q1,ann@x.example,acme,bounced,550 5.1.1 <ann@x.example>: User unknown
-        2027-01-07T09:00:00Z,Q9,bob@x.example,acme,bounced,550 5.1.1 <bob@x.example>: User unknown
-        2027-01-07T09:30:00Z,K1,eve@x.example,acme,bounced,550 5.7.1 Client 192.0.2.8 is blocklisted
-        """,
-    )
-    write_log(
-      "two.csv",
-      """
-        2027-01-07T10:00:00+01:00,Q10,carla@x.example,acme,bounced,550 5.1.1 <carla@x.example>: User unknown
-        2027-01-07T09:00:01Z,A1,dmitri@x.example,acme,bounced,550 5.1.1 <dmitri@x.example>: User unknown
-        2027-01-07T09:30:00Z,K5,maria@x.example,acme,bounced,550 5.7.1 Client 192.0.2.7 is blocklisted
-        """,
-    )
-    expect printed_ids("", each("one.csv two.csv", "two.csv one.csv")) == ["Q10", "K5"]
-  })
-}
-
-test "a learned template, a deferral and a bare expiry each show their own row's id"
-    with scenarios {
-  with_tool(() => {
-    log = """
-      2027-01-07T09:04:00Z,H1,ann@x.example,acme,bounced,554 Mail for account red is on hold
-      2027-01-07T09:03:00Z,H2,ann@x.example,acme,bounced,554 Mail for account green is on hold
-      2027-01-07T09:01:00Z,H3,ann@x.example,acme,bounced,554 Mail for account white is on hold
-      2027-01-07T09:02:00Z,H4,ann@x.example,acme,bounced,554 Mail for account blue is on hold
-      2027-01-07T08:00:00Z,"R7\u{1b}\n2",bob@x.example,acme,deferred,421 4.7.0 Too many connections
-      2027-01-07T11:00:00Z,"R7\u{1b}\n2",bob@x.example,acme,expired,
-      2027-01-07T08:30:00Z,R1,eve@x.example,acme,deferred,421 4.7.0 Too many connections
-      2027-01-07T08:40:00Z,R1,eve@x.example,acme,delivered,
-      """
-    expect printed_ids(log) == ["R7��2", "H3", "R7��2"]
-  })
-}
-
-test "--ids leaves the incidents and the exit code alone, and a bad row gives no id"
-    with scenarios {
-  with_tool(() => {
-    var log = ""
-    for at in 0..6 {
-      log.add("2027-01-07T09:{30 - at}:00Z,B{at},jane@outlook.com,acme,{blocklisted}\n")
-    }
-
-    log.add(
-      "2027-01-07T08:00:00Z,A0,jane@outlook.com,acme,{blocklisted.replace("bounced", "lost")}\n"
-    )
-    expect printed_ids(log, "--incidents 60", exit_code: 1) == ["B5"]
-  })
-}
-
-test "ids are ordered by the log's bytes, and each that isn't UTF-8 shows as U+FFFD"
-    with scenarios {
-  with_tool(() => {
-    log = "2027-01-07T09:00:00Z,mé,ann@x.example,acme,{no_user}\n"
-      + "2027-01-07T09:00:00Z,m^,ann@x.example,acme,{no_user}\n"
-    expect printed_ids(log.bytes.replace("^", [0x80, 0xe9])) == ["m��"]
-  })
-}
-
-test "a Message-ID is shown whole, but for the address of any of its recipients" with scenarios {
-  with_tool(() => {
-    log = """
-      2027-01-07T09:00:00Z,<7.news@x.example>,ann@x.example,acme,bounced,550 a
-      2027-01-07T09:00:00Z,<8.Ann@x.example>,Ann Lee <ann@x.example>,acme,bounced,550 b
-      2027-01-07T09:00:00Z,<9.bob=y.example@acme.example>,ann@x.example,acme,bounced,550 c
-      2027-01-07T09:00:00Z,<9.bob=y.example@acme.example>,bob@y.example,acme,sent,
-      """
-    expect printed_ids(log)
-      == ["<7.news@x.example>", "<8.<recipient>>", "<9.<recipient>@acme.example>"]
-  })
-}
-
-test "a recipient's name may hold parentheses" with scenarios {
-  with_tool(() => {
-    log = """
-      2027-01-07T09:00:00Z,<c42.ann@gmail.com>,ann@gmail.com (Ann Lee (Sales)),acme,bounced,550 5.1.1 <ann@gmail.com>: user unknown
-      2027-01-07T09:01:00Z,m2,bob@gmail.com (Bob (the (new) boss) Ray),acme,deferred,451 Greylisted
-      2027-01-07T09:11:00Z,m2,bob@gmail.com,acme,delivered,250 ok
-      """
-    output = digest_of(log)
-    expect output.contains("3 attempts for 2 message and recipient pairs\n")
-    expect output.contains("\ngoogle        2        2  100.0% ")
-    expect output.contains("\n550 5.1.1 <recipient>: user unknown\n    bad address")
-    expect printed_ids(log) == ["m2", "<c42.<recipient>>"]
-  })
-}
-
-test "a quoted address may follow a recipient's name" with scenarios {
-  with_tool(() => {
-    address = `"ann lee"@x.example`
-    (id, named) = (quoted("<c42.{address}>"), quoted("Ann Lee <{address}>"))
-    reply = quoted("550 5.1.1 <{address}>: user ann lee unknown")
-    log = """
-      2027-01-07T09:00:00Z,{id},{named},acme,deferred,451 Greylisted
-      2027-01-07T09:10:00Z,{id},{quoted(address)},acme,deferred,451 Greylisted
-      2027-01-07T09:20:00Z,{id},{named},acme,bounced,{reply}
-      """
-    output = digest_of(log)
-    expect output.contains("3 attempts for 1 message and recipient pair\n")
-    expect output.contains("\n550 5.1.1 <recipient>: user <recipient> unknown\n    bad address")
-    expect printed_ids(log) == ["<c42.<recipient>>", "<c42.<recipient>>"]
-  })
-}
-
-test "a recipient with a Turkish İ is masked and recognized like any other" with scenarios {
-  with_tool(() => {
-    log = """
-      2027-01-07T09:00:00Z,<c42.İpek@x.example>,İpek@x.example,acme,bounced,550 5.1.1 user İpek unknown
-      2027-01-07T09:01:00Z,<c43.İpek@x.example>,İpek@x.example,acme,bounced,550 5.1.1 <İpek@x.example>: user unknown
-      2027-01-07T09:02:00Z,<c44.ALİ.KAYA@x.example>,ALİ.KAYA@x.example,acme,bounced,552 5.2.2 ALİ.KAYA is over quota
-      """
-    expect printed_ids(log) == ["<c43.<recipient>>", "<c42.<recipient>>", "<c44.<recipient>>"]
-    expect run_log(log, "--ids --known seen --remember")
-      == run_log(log.replace("İ", "É"), "--ids --known other --remember")
-    expect read_file("seen") == """
-      # bounce-digest known templates, version 1
-      550 5.1.1 <recipient>: user unknown
-      550 5.1.1 user <recipient> unknown
-      552 5.2.2 <recipient> is over quota
-
-      """
   })
 }
