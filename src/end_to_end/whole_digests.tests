@@ -371,3 +371,13 @@ test "a quote that isn't closed costs only its own row" with scenarios {
     expect run_command("", input: log) == CommandResult { exit_code: 1, stdout, stderr }
   })
 }
+
+const example_log: [u8] = embed "../../examples/attempts.csv"
+const example_digest: [u8] = embed "../../examples/digest.txt"
+
+test "the example log gives the example digest" with scenarios {
+  with_tool(() => {
+    expect run_command("", input: example_log)
+      == CommandResult { stdout: example_digest.utf8_lossy() }
+  })
+}
