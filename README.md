@@ -174,7 +174,8 @@ up its findings' pairs, and shows the three templates that are blamed most.
 An incident's customers are those of its subject who reached the threshold in any of its findings.
 It's *open* until 20 of their pairs at that provider are delivered or delayed in later windows, and
 then it's *over*. A customer's pairs only count in a window where it's under the threshold, judged on
-all its pairs there. A finding that joins the incident restarts the count.
+all its pairs there. A finding that joins the incident restarts the count. An incident that's over
+stays over, and later trouble opens another.
 
 ## Limits
 
