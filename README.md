@@ -137,7 +137,8 @@ evidence. One that may be about the sender (x.7.x, x.1.7 or x.1.8) still counts.
 
 ### Templates
 Addresses, IPs, hosts, URLs, ids, numbers and dates are masked by their form. A plain word becomes
-`<*>` once four replies that are otherwise alike differ there.
+`<*>` once four replies that are otherwise alike differ there. A template's example is its earliest
+reply.
 
 ### Whose problem
 Each cause is judged separately at each provider, by comparing the customers who send there. A
@@ -195,7 +196,7 @@ stays over, and later trouble opens another.
 - If a recipient is logged in a form that isn't listed above, its name or address may be printed, with
   no warning. Examples are `mailto:ann@x.example`, `smtp:ann@x.example`, `ann@x.example;`, an address
   in single or double quotes or after a no-break space, and two addresses with a space between them.
-  So is a person's name that has an `@` or a `>`, and parentheses that don't pair up.
+  It can also happen if a person's name has an `@` or a `>`, and parentheses that don't pair up.
 - A bare name in a reply to someone else is printed and saved. If ann and bob both get "user ann
   unknown", that's the template of both.
 - An address that's wrapped over two lines shows its first part.
