@@ -90,8 +90,9 @@ The first run lists every template under NEW TEMPLATES, and a second run lists n
 If you name no log, it reads standard input. It exits with 0 for a full digest, 1 for one that left
 out bad rows, 2 if it couldn't use an option or a file, and 3 if it couldn't write.
 
-Four million attempts take about 5 seconds and 400 MB. With `--incidents 1`, a day of two million
-pairs at 20,000 providers takes about 5 seconds and up to 850 MB.
+Four million attempts take about 400 MB, and 5 to 20 seconds, depending on the machine and on how many
+were refused. With `--incidents 1`, a day of two million pairs at 20,000 providers takes about 5
+seconds and up to 850 MB.
 
 ## The log's columns
 A log needs its header row. Columns and rows may be in any order, and a pair's retries may be spread
